@@ -59,6 +59,15 @@ pub fn Bitmap.sample(self) -> Point? {
 
 // Sets the tile at a spot, or removes it if it's blank.
 pub fn Bitmap.put(edit self, spot: Spot, new_tile: Tile) {
+  claim every p: Point {
+    @has(p)
+      == if p.spot() == spot {
+        tile.is_set(new_tile, Int(p.x) % 64, Int(p.y) % 64)
+      } else {
+        (old self).has(p)
+      }
+  }
+
   if new_tile.value == tile.blank_rows { @tiles.swap_remove(spot) } else { @tiles[spot] = new_tile }
 }
 
