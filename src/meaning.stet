@@ -1,0 +1,73 @@
+// How a page looks, one pixel at a time. The claims about rendering and merging are in these terms.
+import ./bitmap { Bitmap, Point }
+import ./page { Content, Layer, Marks, Page, Role, View }
+
+// What some layers do to the pixel beneath them.
+pub type Effect = clear | black | white | invert
+
+pub spec fn Effect.then(self, upper: Effect) -> Effect {
+  match upper {
+    :clear => self
+    :black => :black
+    :white => :white
+    :invert => match self {
+      :clear => :invert
+      :black => :white
+      :white => :black
+      :invert => :clear
+    }
+  }
+}
+
+// An inversion that finds nothing beneath it in an isolated group does nothing.
+pub spec fn Effect.isolated(self) -> Effect {
+  if self == :invert { :clear } else { self }
+}
+
+pub spec fn is_inside(mask: Bitmap?, p: Point) -> Bool {
+  match mask {
+    some(area) => area.has(p)
+    none => true
+  }
+}
+
+pub spec fn marks_effect(marks: Marks, p: Point) -> Effect {
+  match marks {
+    :paint(paint) if paint.opaque.has(p) => if paint.black.has(p) { :black } else { :white }
+    :tone(tone, area) if area.has(p) and tone.pattern.has(p) => {
+      if tone.ink == :black { :black } else { :white }
+    }
+    :invert(area) if area.has(p) => :invert
+    else => :clear
+  }
+}
+
+pub spec fn is_shown(role: Role, view: View) -> Bool {
+  match role {
+    :artwork => view != :lettering
+    :lettering => view != :artwork
+  }
+}
+
+pub spec fn layer_effect(layer: Layer, view: View, p: Point) -> Effect {
+  if is_inside(layer.mask, p) { content_effect(layer.content, view, p) } else { :clear }
+}
+
+pub spec fn content_effect(content: Content, view: View, p: Point) -> Effect {
+  match content {
+    :drawing(role, marks) => if is_shown(role, view) { marks_effect(marks, p) } else { :clear }
+    :group(:pass_through, layers) => stack_effect(layers, view, p)
+    :group(:isolated, layers) => stack_effect(layers, view, p).isolated()
+  }
+}
+
+pub spec fn stack_effect(layers: [Layer], view: View, p: Point) -> Effect {
+  if layers.size == 0 { return :clear }
+  top = layers.size - 1
+  stack_effect(layers[..top], view, p).then(layer_effect(layers[top], view, p))
+}
+
+// The paper is white.
+pub spec fn is_black(page: Page, view: View, p: Point) -> Bool {
+  Effect.white.then(stack_effect(page.layers, view, p)) == :black
+}

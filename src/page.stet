@@ -1,0 +1,42 @@
+// What a page is made of. meaning.stet says how it looks.
+import ./bitmap { Bitmap }
+import ./pattern { Pattern }
+
+pub type Extent = u16 where it >= 1
+
+// Every list of layers runs from the bottom to the top.
+pub data Page { width: Extent, height: Extent, layers: List<Layer> }
+
+pub data Layer {
+  name: Text,
+  merged_names: List<Text> = [],  // The layers that have been merged into this one.
+  mask: Bitmap? = none,           // The layer has no effect outside this.
+  content: Content,
+}
+
+pub type Content = drawing(Role, Marks) | group(Blend, List<Layer>)
+
+pub type Role = artwork | lettering
+
+// Inversions in a pass-through group reach what's beneath it. In an isolated group they don't.
+pub type Blend = pass_through | isolated
+
+pub type Marks = paint(Paint) | tone(Tone, Bitmap) | invert(Bitmap)
+
+// An opaque pixel is black or white, and any other is clear.
+pub data Paint { opaque: Bitmap, black: Bitmap }
+
+// Dots of one ink, with clear pixels between them.
+pub data Tone { ink: Ink, pattern: Pattern }
+
+pub type Ink = black | white
+
+// Which layers are shown.
+pub type View = everything | artwork | lettering
+
+pub table shows(view: View, role: Role) -> Bool {
+  :everything | _          => true
+  :artwork    | :artwork   => true
+  :lettering  | :lettering => true
+  _           | _          => false
+}

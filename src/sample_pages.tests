@@ -1,0 +1,103 @@
+// Random pages, and a slow renderer to judge them by, which follows FORMAT.md.
+import random { Rng }
+import ./bitmap { Bitmap, Point }
+import ./page { Blend, Ink, Layer, Marks, Page, Paint, Role, Tone, View }
+import ./pattern { Pattern }
+import ./samples { contains }
+
+// Layers only touch these pixels, so they often overlap. They lie in four tiles.
+pub fn busy_points() -> List<Point> {
+  List.filled_by(12, i => Point { x: u16(61 + i % 6), y: u16(63 + i / 6) })
+}
+
+fn random_area(edit rng: Rng) -> Bitmap {
+  density = rng.choice([0.0, 0.15, 0.15, 0.5, 0.5, 0.85, 1.0]) else panic("there are choices")
+  var area = Bitmap()
+  for p in busy_points() {
+    if rng.chance(density) { area.add_span(p.y, p.x, p.x + 1) }
+  }
+
+  area
+}
+
+fn random_marks(edit rng: Rng) -> Marks {
+  area = random_area(edit rng)
+  match rng.below(5) {
+    0 | 1 => :paint(Paint { opaque: area, black: random_area(edit rng).intersection(area) })
+    2 => {
+      ink: Ink = if rng.chance(0.8) { :black } else { :white }
+      rows: List<u64> = if rng.chance(0.7) { [1, 6] } else { [3, 0, 4, 5, 2] }
+      :tone(Tone { ink, pattern: Pattern { width: 3, rows } }, area)
+    }
+    else => :invert(area)
+  }
+}
+
+fn random_layers(edit rng: Rng, prefix: Str, depth: Int) -> List<Layer> {
+  var layers = List<Layer>()
+  for index in 0..rng.below(7) {
+    name = "{prefix}{index}"
+    mask = if rng.chance(0.3) { some(random_area(edit rng)) } else { none }
+    if depth > 0 and rng.chance(0.3) {
+      blend: Blend = if rng.chance(0.5) { :isolated } else { :pass_through }
+      inner = random_layers(edit rng, "{name}.", depth - 1)
+      layers.push(Layer { name, mask, content: :group(blend, inner) })
+    } else {
+      role: Role = if rng.chance(0.3) { :lettering } else { :artwork }
+      layers.push(Layer { name, mask, content: :drawing(role, random_marks(edit rng)) })
+    }
+  }
+
+  layers
+}
+
+// No two of its layers have the same name.
+pub fn random_page(seed: u32) -> Page {
+  var rng = random.new(seed)
+  Page { width: 70, height: 66, layers: random_layers(edit rng, "", 3) }
+}
+
+type Pixel = clear | black | white
+
+fn drawn(marks: Marks, p: Point, beneath: Pixel) -> Pixel {
+  match marks {
+    :paint(paint) => {
+      if not contains(paint.opaque, p) { return beneath }
+      if contains(paint.black, p) { :black } else { :white }
+    }
+    :tone(tone, area) => {
+      row = tone.pattern.rows[Int(p.y) % tone.pattern.rows.size]
+      is_dot = ((row >> (Int(p.x) % tone.pattern.width)) & 1) == 1
+      if not (is_dot and contains(area, p)) { return beneath }
+      if tone.ink == :black { :black } else { :white }
+    }
+    :invert(area) => {
+      if beneath == :clear or not contains(area, p) { return beneath }
+      if beneath == :black { :white } else { :black }
+    }
+  }
+}
+
+fn composed(layers: [Layer], view: View, p: Point, beneath: Pixel) -> Pixel {
+  var pixel = beneath
+  for layer in layers {
+    if layer.mask is some(mask) and not contains(mask, p) { continue }
+    match layer.content {
+      :drawing(role, marks) => {
+        if view == :everything or view.name == role.name { pixel = drawn(marks, p, pixel) }
+      }
+      :group(:pass_through, inner) => pixel = composed(inner, view, p, pixel)
+      :group(:isolated, inner) => {
+        own = composed(inner, view, p, :clear)
+        if own != :clear { pixel = own }
+      }
+    }
+  }
+
+  pixel
+}
+
+// Says which of the busy points are black.
+pub fn slow_render(page: Page, view: View) -> List<Bool> {
+  busy_points().map(p => composed(page.layers, view, p, :white) == :black)
+}
