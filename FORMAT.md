@@ -1,0 +1,43 @@
+# The .mlp page format
+
+## How a page looks
+A page is white paper under a stack of layers. They're applied from the bottom up, and each pixel
+is worked out by itself. x counts from the left and y from the top, both from 0.
+
+| Layer | What it does to a pixel |
+|-|-|
+| paint | Makes it black or white, or leaves it alone where the layer is clear |
+| tone | Inside its area, puts its ink wherever its pattern has a dot. The pattern repeats from the page's top left corner |
+| invert | Inside its area, swaps black and white. A clear pixel stays clear |
+| pass-through group | Applies its layers to it, as if there were no group |
+| isolated group | Applies its layers to a clear pixel, and paints the result unless that's still clear |
+
+Any layer may have a **mask**, and then does nothing outside it. A layer that isn't a group is
+either **artwork** or **lettering** (balloons, words and sound effects). A hidden layer does nothing.
+
+## Bytes
+`u8`, `u16`, `u32` and `u64` are little-endian. `var` is an unsigned LEB128 number.
+
+    page    = "MLP1", width u16, height u16, layers, CRC-32 of all the bytes before it u32
+    layers  = layer ..., 0 u8                      from the bottom to the top
+    layer   = kind u8, flags u8, names, the mask's bitmap if there is one, body
+    names   = count var, (size var, UTF-8) ...     its own, then any that were merged into it
+    bitmap  = count var, (gap var, tile) ...
+    tile    = 0 var, changed u64, row u64 ...      a new tile
+            | n var                                the same as this layer's nth new tile, from 1
+
+| Kind | Body |
+|-|-|
+| 1, paint | A bitmap of the opaque pixels, and one of those among them that are black |
+| 2, tone | Ink u8 (0 is white, 1 black), width u8, height u8, a var for each row, the area's bitmap |
+| 3, invert | The area's bitmap |
+| 4, group | layers |
+
+- The page's width and height are at least 1, and a pattern's are from 1 to 64. Groups nest up to
+  255 deep.
+- Flag 1 says that there's a mask. Flag 2 marks lettering, or on a group that it's isolated.
+- A tile is 64 pixels square, and its number is 1024 × its row + its column. A bitmap lists its
+  tiles in order, and `gap` is how many numbers it skips before each. A missing tile is blank.
+- Bit y of `changed` is set if row y differs from the one above it, and only those rows are stored.
+  The row above the first is blank. In a tile's or a pattern's row, the lowest bit is at the left.
+- No bit may be set outside the page or a pattern's width, and no other flag may be set.
