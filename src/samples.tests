@@ -22,3 +22,16 @@ pub fn contains(bitmap: Bitmap, p: Point) -> Bool {
   found = bitmap.tiles.get(p.spot()) else return false
   ((found.value[p.y % 64] >> Int(p.x % 64)) & 1) == 1
 }
+
+// Shows a bitmap as a sketch would write it, such as "x./.x".
+pub fn drawing_of(bitmap: Bitmap, width: u16, height: u16) -> Text {
+  var drawing = ""
+  for y in 0..height {
+    if y > 0 { drawing.add("/") }
+    for x in 0..width {
+      drawing.add(if contains(bitmap, Point { x, y }) { "x" } else { "." })
+    }
+  }
+
+  drawing
+}

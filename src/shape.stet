@@ -1,0 +1,75 @@
+// The shapes that a sketch draws with. A shape has the pixels whose centers are inside it.
+import ./bitmap { Bitmap }
+import ./page { Extent }
+
+// A shape may hang over the page's edge.
+pub type Coordinate = Int where -65_535 <= it <= 65_535
+
+pub data Corner { x: Coordinate, y: Coordinate }
+
+// Rows of cells, from the top.
+pub type Grid = List<List<Bool>>
+
+pub type Shape =
+  | rect(Corner, width: Extent, height: Extent)
+  | oval(Corner, width: Extent, height: Extent)
+  | polygon(List<Corner>)
+  | cells(Corner, cell_size: Extent, Grid)
+
+// Returns the part of a shape that's on a page of this size.
+pub fn Shape.pixels(self, page_width: Extent, page_height: Extent) -> Bitmap {
+  var canvas = Canvas { width: page_width, height: page_height, pixels: Bitmap() }
+  match self {
+    :rect(corner, width, height) => canvas.rect(corner.x, corner.y, width, height)
+    :oval(corner, width, height) => canvas.oval(corner, width, height)
+    :polygon(corners) => canvas.polygon(corners)
+    :cells(corner, size, grid) => for row, cells in grid {
+      for column, is_set in cells {
+        if is_set {
+          canvas.rect(corner.x + column * size, corner.y + row * size, size, size)
+        }
+      }
+    }
+  }
+
+  canvas.pixels
+}
+
+type Canvas { width: Extent, height: Extent, pixels: Bitmap }
+
+fn Canvas.span(edit self, y: Int, left: F64, right: F64) {
+  first = (left - 0.5).ceil().to_int_clamped(0, @width)
+  end = (right - 0.5).ceil().to_int_clamped(0, @width)
+  @pixels.add_span(u16(y), u16(first), u16(end))
+}
+
+fn Canvas.rect(edit self, left: Int, top: Int, width: Int, height: Int) {
+  for y in max(top, 0)..min(top + height, @height) { @span(y, F64(left), F64(left + width)) }
+}
+
+fn Canvas.oval(edit self, corner: Corner, width: Int, height: Int) {
+  middle = F64(corner.x) + F64(width) / 2.0
+  for y in max(corner.y, 0)..min(corner.y + height, @height) {
+    rise = F64(2 * (y - corner.y) + 1 - height) / F64(height)
+    reach = F64(width) / 2.0 * (1.0 - rise * rise).sqrt()
+    @span(y, middle - reach, middle + reach)
+  }
+}
+
+// Where the outline crosses itself, the even-odd rule decides.
+fn Canvas.polygon(edit self, corners: [Corner]) {
+  ys = corners.map(corner => corner.y)
+  (some(top), some(bottom)) = (ys.min(), ys.max()) else return
+  for y in max(top, 0)..min(bottom, @height) {
+    var crossings = List<F64>()
+    for at, from in corners {
+      to = corners[(at + 1) % corners.size]
+      if (from.y <= y) == (to.y <= y) { continue }
+      share = (F64(y - from.y) + 0.5) / F64(to.y - from.y)
+      crossings.push(F64(from.x) + share * F64(to.x - from.x))
+    }
+
+    crossings.sort_by(x => x)
+    for pair in crossings.chunks(2) { @span(y, pair[0], pair[1]) }
+  }
+}
