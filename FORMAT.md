@@ -41,3 +41,19 @@ either **artwork** or **lettering** (balloons, words and sound effects). A hidde
 - Bit y of `changed` is set if row y differs from the one above it, and only those rows are stored.
   The row above the first is blank. In a tile's or a pattern's row, the lowest bit is at the left.
 - No bit may be set outside the page or a pattern's width, and no other flag may be set.
+
+## Sketches
+`manga-layers pack` makes a page from a text file. Its first line is `page WIDTH HEIGHT`, and the
+layers follow from the bottom up. Quote a name that has spaces. `#` starts a comment, and
+indentation is ignored.
+
+| Line | Meaning |
+|-|-|
+| `paint NAME [lettering]` | Starts a paint layer, which `black SHAPE`, `white SHAPE` and `clear SHAPE` draw on |
+| `tone NAME INK CELLS [lettering]` | Starts a `black` or `white` tone, which `area SHAPE` adds to |
+| `invert NAME [lettering]` | Starts an inverting layer, which `area SHAPE` adds to |
+| `group NAME [isolated]` | Starts a group, which has the layers up to its `end` |
+| `mask SHAPE` | Adds to the mask of the layer or group that was just started |
+
+A SHAPE is `rect X Y W H`, `oval X Y W H`, `polygon X Y X Y X Y ...` or `cells X Y SIZE CELLS`, and
+is cut off at the page's edges. CELLS are rows from the top, such as `x../.x./..x`.

@@ -6,12 +6,14 @@ import ./page { Page, View }
 import ./page_file
 import ./png
 import ./sheet
+import ./sketch
 
 // Merges the layers of a manga page wherever the picture stays the same.
 data Options { command: Command }
 
 type Command =
   | render(page: cli.File, picture: cli.File, Render)  // draw a page as a PNG file
+  | pack(sketch: cli.File, page: cli.File)             // make a page from a text file of shapes
 
 data Render {
   show: View = :everything,  // the layers to draw
@@ -51,9 +53,20 @@ fn render(input: cli.File, output: cli.File, view: View) {
   save(input, output, png.encode(found.width, found.height, sheet.render(found, view)))
 }
 
+fn pack(input: cli.File, output: cli.File) {
+  bytes = read(input)
+  text = bytes.utf8() else fail Failure.invalid_input("{input.path()}: this isn't UTF-8 text")
+  found = sketch.parse(text) catch mistake {
+    fail Failure.invalid_input("{input.path()}:{mistake.line_number}: {mistake.problem.message}")
+  }
+
+  save(input, output, page_file.encode(found))
+}
+
 fn run(command: Command) {
   match command {
     :render(input, output, options) => render(input, output, options.show)
+    :pack(input, output) => pack(input, output)
   }
 }
 

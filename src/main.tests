@@ -1,5 +1,5 @@
 // These tests run the real main on a simulated machine.
-import server/scenarios { CommandResult, read_file_bytes, run_command }
+import server/scenarios { CommandResult, read_file_bytes, run_command, write_file }
 import ./sample_pages { random_page }
 
 fn with_page(sample: Page, scene: fn()) {
@@ -29,5 +29,17 @@ test "each failure has its message and exit code" with scenarios {
     expect run_command("{command} in.mlp x/out").exit_code == 3
     expect read_file_bytes("in.mlp") == page_file.encode(random_page(1))
     expect read_file_bytes("out") is none
+  })
+}
+
+test "pack makes a page from a sketch, or says what's wrong with it" with scenarios {
+  text = "page 9 9\npaint Lines\nblack oval 1 1 7 7\ntone Sky black x./.x\narea rect 0 0 9 4\n"
+  with_page(random_page(1), () => {
+    write_file("sketch", text)
+    expect run_command("pack sketch out") == CommandResult {}
+    expect read_file_bytes("out") == page_file.encode(sketch.parse(text))
+    expect run_command("pack notes out")
+      == refusal(1, "notes:1: expected `page WIDTH HEIGHT`, each from 1 to 65535")
+    expect run_command("pack in.mlp out") == refusal(1, "in.mlp: this isn't UTF-8 text")
   })
 }

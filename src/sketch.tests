@@ -1,0 +1,59 @@
+import ./page { View }
+import ./samples { drawing_of }
+import ./sheet
+
+const every_part = """
+  # A comment, and then a blank line.
+
+  page 6 3
+  paint "Two words"
+    black rect 0 0 6 1
+    white cells 1 0 1 x.x
+    clear rect 5 0 1 1
+  group Panel isolated
+    mask rect 0 1 2 2
+    mask rect 3 1 3 2
+    tone Sky black x./.x
+      area polygon 0 0 6 0 6 3 0 3
+    invert Flash
+      area rect 0 2 6 1
+  end
+  paint Word lettering
+    black oval 5 2 1 1
+  """
+
+fn drawn(text: Str, view: View) -> Text { drawing_of(sheet.render(parse(text), view), 6, 3) }
+
+expect drawn(every_part, :everything) == "x.x.x./.x.x.x/.....x"
+expect drawn(every_part, :artwork) == "x.x.x./.x.x.x/......"
+expect parse(every_part).layers.map(layer => layer.name) == ["Two words", "Panel", "Word"]
+
+fn mistake_in(text: Str) -> (Int, Problem)? {
+  _ = parse(text) catch mistake { return (mistake.line_number, mistake.problem) }
+  none
+}
+
+test "a mistake is named with its line" {
+  expect mistake_in("") == (1, :bad_page)
+  expect mistake_in("\npage 0 1") == (2, :bad_page)
+  expect mistake_in("page 1 65536") == (1, :bad_page)
+  expect mistake_in("page 1 1\npaint 'a") == (2, :open_quote)
+  expect mistake_in("page 1 1\npaint") == (2, :bad_layer)
+  expect mistake_in("page 1 1\nblur a") == (2, :bad_layer)
+  expect mistake_in("page 1 1\npaint a isolated") == (2, :bad_option)
+  expect mistake_in("page 1 1\ngroup a lettering\nend") == (2, :bad_option)
+  expect mistake_in("page 1 1\ntone a red x") == (2, :bad_pattern)
+  expect mistake_in("page 1 1\ntone a black x./x") == (2, :bad_pattern)
+  expect mistake_in("page 1 1\ntone a black ''") == (2, :bad_pattern)
+  expect mistake_in("page 1 1\ntone a black {"x".repeat(65)}") == (2, :bad_pattern)
+  expect mistake_in("page 1 1\npaint a\nblack rect 0 0 1") == (3, :bad_shape)
+  expect mistake_in("page 1 1\npaint a\nblack polygon 0 0 1 1 2 2 3") == (3, :bad_shape)
+  expect mistake_in("page 1 1\npaint a\narea rect 0 0 1 1") == (3, :wrong_layer)
+  expect mistake_in("page 1 1\nend") == (2, :stray_end)
+  expect mistake_in("page 1 1\ngroup a\npaint b") == (2, :missing_end)
+}
+
+test "groups nest as deep as in a file" {
+  expect mistake_in("page 1 1\n" + "group a\n".repeat(255) + "end\n".repeat(255)) is none
+  expect mistake_in("page 1 1\n" + "group a\n".repeat(256)) == (257, :too_deep)
+}
