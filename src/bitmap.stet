@@ -126,6 +126,15 @@ pub fn Bitmap.toggle(edit self, other: Bitmap) {
   @combine(:toggle, other)
 }
 
+// Returns the pixels that are in just one of the two.
+pub fn Bitmap.mismatch(self, other: Bitmap) -> Bitmap {
+  claim every p: Point { result.has(p) == (@has(p) != other.has(p)) }
+
+  var differing = copy self
+  differing.toggle(other)
+  differing
+}
+
 pub fn Bitmap.intersection(self, other: Bitmap) -> Bitmap {
   claim every p: Point { result.has(p) == (@has(p) and other.has(p)) }
 

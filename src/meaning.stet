@@ -1,6 +1,6 @@
 // How a page looks, one pixel at a time. The claims about rendering and merging are in these terms.
 import ./bitmap { Bitmap, Point }
-import ./page { Content, Layer, Marks, Page, Role, View }
+import ./page { Base, Content, Layer, Marks, Page, Role, View }
 
 // What some layers do to the pixel beneath them.
 pub type Effect = clear | black | white | invert
@@ -70,4 +70,13 @@ pub spec fn stack_effect(layers: [Layer], view: View, p: Point) -> Effect {
 // The paper is white.
 pub spec fn is_black(page: Page, view: View, p: Point) -> Bool {
   Effect.white.then(stack_effect(page.layers, view, p)) == :black
+}
+
+// What can be seen of a stack's effect, given what the stack stands on.
+pub spec fn seen_on(base: Base, effect: Effect) -> Effect {
+  match base {
+    :paper => Effect.white.then(effect)
+    :nothing => effect.isolated()
+    :outer_layers => effect
+  }
 }

@@ -40,3 +40,19 @@ pub table shows(view: View, role: Role) -> Bool {
   :lettering  | :lettering => true
   _           | _          => false
 }
+
+pub table view_of(role: Role) -> View {
+  :artwork   => :artwork
+  :lettering => :lettering
+}
+
+// What a stack of layers stands on.
+pub type Base =
+  | paper         // The stack is the page's own.
+  | nothing       // It's in an isolated group.
+  | outer_layers  // It's in a pass-through group.
+
+// Returns none for a group.
+pub fn Layer.role(self) -> Role? {
+  if @content is :drawing(role, _) { role } else { none }
+}

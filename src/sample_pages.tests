@@ -20,7 +20,7 @@ fn random_area(edit rng: Rng) -> Bitmap {
   area
 }
 
-fn random_marks(edit rng: Rng) -> Marks {
+pub fn random_marks(edit rng: Rng) -> Marks {
   area = random_area(edit rng)
   match rng.below(5) {
     0 | 1 => :paint(Paint { opaque: area, black: random_area(edit rng).intersection(area) })
@@ -57,7 +57,7 @@ pub fn random_page(seed: u32) -> Page {
   Page { width: 70, height: 66, layers: random_layers(edit rng, "", 3) }
 }
 
-type Pixel = clear | black | white
+pub type Pixel = clear | black | white
 
 fn drawn(marks: Marks, p: Point, beneath: Pixel) -> Pixel {
   match marks {
@@ -78,7 +78,7 @@ fn drawn(marks: Marks, p: Point, beneath: Pixel) -> Pixel {
   }
 }
 
-fn composed(layers: [Layer], view: View, p: Point, beneath: Pixel) -> Pixel {
+pub fn composed(layers: [Layer], view: View, p: Point, beneath: Pixel) -> Pixel {
   var pixel = beneath
   for layer in layers {
     if layer.mask is some(mask) and not contains(mask, p) { continue }

@@ -37,6 +37,16 @@ pub fn Sheet.lay(edit self, upper: Sheet) {
   @paint.black.add(upper.paint.black.intersection(upper.paint.opaque))
 }
 
+// Returns the pixels where two sheets differ.
+pub fn Sheet.mismatch(self, other: Sheet) -> Bitmap {
+  claim every p: Point { result.has(p) or @at(p) == other.at(p) }
+
+  var differing = @paint.opaque.mismatch(other.paint.opaque)
+  differing.add(@paint.black.mismatch(other.paint.black))
+  differing.add(@inverted.mismatch(other.inverted))
+  differing
+}
+
 // Returns the part of an area that's in the window. Without a window, that's all of it.
 pub fn clipped(area: Bitmap, window: Bitmap?) -> Bitmap {
   claim every p: Point { result.has(p) == (area.has(p) and is_inside(window, p)) }

@@ -1,0 +1,115 @@
+// Merges two neighboring layers into one, or says what prevents it.
+import ./bitmap { Bitmap, Point }
+import ./meaning { Effect, is_shown, layer_effect, marks_effect, seen_on, stack_effect }
+import ./page { Base, Layer, Marks, Paint, Role, View, view_of }
+import ./sheet { Sheet, clipped }
+
+pub type Obstacle =
+  | group
+  | different_roles
+  | inverts_other_role(Point)
+  | inverts_outside_group(Point)
+
+// `beneath` has the layers under these two, down to the base.
+pub fn merge(base: Base, beneath: [Layer], lower: Layer, upper: Layer) -> Layer fails Obstacle {
+  // Lettering is never merged with artwork, and a merge never turns one into the other.
+  claim if succeeds {
+    result.role() is some(role) and lower.role() == role and upper.role() == role
+  }
+
+  // The merged layer looks the same as the two did.
+  claim if succeeds {
+    every view: View {
+      every p: Point {
+        seen_on(base, stack_effect(beneath, view, p).then(layer_effect(result, view, p)))
+          == seen_on(base, stack_effect(beneath, view, p).then(pair_effect(lower, upper, view, p)))
+      }
+    }
+  }
+
+  (some(role), some(upper_role)) = (lower.role(), upper.role()) else fail Obstacle.group
+  if role != upper_role { fail Obstacle.different_roles }
+
+  name = lower.name
+  merged_names = lower.merged_names + [upper.name] + upper.merged_names
+  marks = joined_tones(lower, upper) else combined(base, beneath, role, pair_sheet(lower, upper))
+  Layer { name, merged_names, content: :drawing(role, marks) }
+}
+
+spec fn pair_effect(lower: Layer, upper: Layer, view: View, p: Point) -> Effect {
+  layer_effect(lower, view, p).then(layer_effect(upper, view, p))
+}
+
+fn pair_sheet(lower: Layer, upper: Layer) -> Sheet {
+  claim every p: Point { result.at(p) == pair_effect(lower, upper, :everything, p) }
+
+  var both = sheet.of_layer(lower, :everything)
+  both.lay(sheet.of_layer(upper, :everything))
+  both
+}
+
+// Two areas of the same tone stay a tone, which is lighter than its dots would be.
+fn joined_tones(lower: Layer, upper: Layer) -> Marks? {
+  claim if result is some(marks) {
+    every p: Point {
+      marks_effect(marks, p) == pair_effect(lower, upper, :everything, p)
+    }
+  }
+
+  :drawing(_, :tone(tone, lower_area)) = lower.content else return none
+  :drawing(_, :tone(upper_tone, upper_area)) = upper.content else return none
+  if tone != upper_tone { return none }
+
+  var area = clipped(lower_area, lower.mask)
+  area.add(clipped(upper_area, upper.mask))
+  Marks.tone(tone, area)
+}
+
+// One layer can paint or invert, but not both. A sheet that does both has to paint the pixels that
+// it inverts, so they mustn't depend on which layers are shown.
+fn combined(base: Base, beneath: [Layer], role: Role, take both: Sheet) -> Marks fails Obstacle {
+  claim if succeeds {
+    every view: View {
+      every p: Point {
+        if is_shown(role, view) {
+          seen_on(base, stack_effect(beneath, view, p).then(marks_effect(result, p)))
+            == seen_on(base, stack_effect(beneath, view, p).then((old both).at(p)))
+        }
+      }
+    }
+  }
+
+  if both.inverted.is_empty() { return :paint(both.paint) }
+  if both.paint.opaque.is_empty() { return :invert(both.inverted) }
+
+  var painted = backdrop(base, beneath, view_of(role), both.inverted)
+  with_both_roles = backdrop(base, beneath, :everything, both.inverted)
+  if painted.mismatch(with_both_roles).sample() is some(p) { fail Obstacle.inverts_other_role(p) }
+
+  if base == :outer_layers {
+    var unknown = copy both.inverted
+    unknown.remove(painted.paint.opaque)
+    if unknown.sample() is some(p) { fail Obstacle.inverts_outside_group(p) }
+  }
+
+  painted.lay(both)
+  :paint(painted.paint)
+}
+
+// Returns what's seen of some layers on their base, within an area.
+fn backdrop(base: Base, layers: [Layer], view: View, area: Bitmap) -> Sheet {
+  claim every p: Point {
+    result.at(p) == if area.has(p) { seen_on(base, stack_effect(layers, view, p)) } else { :clear }
+  }
+
+  drawn = sheet.of_stack(layers, view, area)
+  match base {
+    :paper => {
+      var paper = Sheet { paint: Paint { opaque: area, black: Bitmap() }, inverted: Bitmap() }
+      paper.lay(drawn)
+      paper
+    }
+    :nothing => Sheet { ..drawn, inverted: Bitmap() }
+    :outer_layers => drawn
+  }
+}

@@ -1,0 +1,93 @@
+import random
+import ./sample_pages { Pixel, busy_points, composed, random_marks, random_page }
+import ./sketch
+
+// Merges the top two layers of a sketch that's 8 pixels wide.
+fn merge_top(layers: Str, base: Base = :paper) -> Layer {
+  stack = sketch.parse("page 8 1\n" + layers.replace(";", "\n")).layers
+  top = stack.size - 1
+  merge(base, stack[..top - 1], stack[top - 1], stack[top])
+}
+
+const balloon = "paint Balloon lettering; black rect 2 0 2 1;"
+const line = "paint Line; black rect 0 0 1 1;"
+
+test "a merged layer has the lower one's name, and remembers the other's" {
+  merged = merge_top("paint a; paint b")
+  expect merged.name == "a" and merged.merged_names == ["b"]
+  expect merge(:paper, [], merged, merged).merged_names == ["b", "a", "b"]
+}
+
+test "lettering only merges with lettering" {
+  expect merge_top(line + balloon) fails :different_roles
+  expect merge_top(balloon + line) fails :different_roles
+  expect merge_top(balloon + balloon).role() == :lettering
+}
+
+test "tones stay a tone only if their dots are the same" {
+  sky = "tone Sky black x.; area rect 0 0 4 1;"
+  expect merge_top(sky + "tone b black x.; area rect 4 0 4 1").content is :drawing(_, :tone(_, _))
+  expect merge_top(sky + "tone b black .x; area rect 4 0 4 1").content is :drawing(_, :paint(_))
+}
+
+test "two inversions merge, even over lettering" {
+  flashes = "invert a; area rect 0 0 4 1; invert b; area rect 3 0 4 1"
+  expect merge_top(balloon + flashes).content is :drawing(_, :invert(_))
+}
+
+test "an inversion merges with paint unless it reaches the other role" {
+  expect merge_top(balloon + line + "invert a; area rect 0 0 2 1").content is :drawing(_, :paint(_))
+  expect merge_top(balloon + line + "invert a; area rect 0 0 3 1") fails :inverts_other_role(Point {
+    x: 2,
+    y: 0,
+  })
+
+  expect merge_top(
+    line + balloon + "invert a lettering; area rect 0 0 8 1"
+  ) fails :inverts_other_role(Point { x: 0, y: 0 })
+}
+
+test "an inversion that leaves a pass-through group can't be painted" {
+  expect merge_top(
+    line + "invert a; area rect 0 0 2 1",
+    :outer_layers,
+  ) fails :inverts_outside_group(Point { x: 1, y: 0 })
+}
+
+// Tries every pixel that a paint or an invert layer could have, at each point.
+fn one_layer_can_do(beneath: [Layer], pair: [Layer], role: Role, start: Pixel) -> Bool {
+  can_paint = busy_points().all(p => {
+    Pixel.all.any(ink => [View.everything, view_of(role)].all(view => {
+      before = composed(beneath, view, p, start)
+      composed(pair, view, p, before) == if ink == :clear { before } else { ink }
+    }))
+  })
+
+  never_paints = busy_points().all(p => {
+    composed(pair, :everything, p, :black) != composed(pair, :everything, p, :white)
+  })
+
+  can_paint or never_paints
+}
+
+test "a pair merges exactly when one layer can do its work" (
+  seed: u32,
+  role: Role,
+  on_paper: Bool,
+) {
+  var rng = random.new(Int(seed) + 1)
+  beneath = random_page(seed).layers
+  pair = List.filled_by(2, _ => Layer { name: "", content: :drawing(role, random_marks(edit rng)) })
+  start: Pixel = if on_paper { :white } else { :clear }
+  merged = merge(if on_paper { :paper } else { :nothing }, beneath, pair[0], pair[1]) catch _ {
+    expect not one_layer_can_do(beneath, pair, role, start)
+    return
+  }
+
+  for view in View.all {
+    for p in busy_points() {
+      before = composed(beneath, view, p, start)
+      expect composed([merged], view, p, before) == composed(pair, view, p, before)
+    }
+  }
+}
