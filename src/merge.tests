@@ -1,10 +1,9 @@
 import random
-import ./sample_pages { Pixel, busy_points, composed, random_marks, random_page }
-import ./sketch
+import ./sample_pages { Pixel, busy_points, composed, random_marks, random_page, strip_page }
 
 // Merges the top two layers of a sketch that's 8 pixels wide.
 fn merge_top(layers: Str, base: Base = :paper) -> Layer {
-  stack = sketch.parse("page 8 1\n" + layers.replace(";", "\n")).layers
+  stack = strip_page(layers).layers
   top = stack.size - 1
   merge(base, stack[..top - 1], stack[top - 1], stack[top])
 }

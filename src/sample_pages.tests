@@ -4,6 +4,7 @@ import ./bitmap { Bitmap, Point }
 import ./page { Blend, Ink, Layer, Marks, Page, Paint, Role, Tone, View }
 import ./pattern { Pattern }
 import ./samples { contains }
+import ./sketch
 
 // Layers only touch these pixels, so they often overlap. They lie in four tiles.
 pub fn busy_points() -> List<Point> {
@@ -101,3 +102,6 @@ pub fn composed(layers: [Layer], view: View, p: Point, beneath: Pixel) -> Pixel 
 pub fn slow_render(page: Page, view: View) -> List<Bool> {
   busy_points().map(p => composed(page.layers, view, p, :white) == :black)
 }
+
+// Makes a page that's 8 pixels wide and 1 high from a sketch, with `;` between its lines.
+pub fn strip_page(lines: Str) -> Page { sketch.parse("page 8 1\n" + lines.replace(";", "\n")) }
