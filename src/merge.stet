@@ -31,7 +31,7 @@ pub fn merge(base: Base, beneath: [Layer], lower: Layer, upper: Layer) -> Layer 
   if role != upper_role { fail Obstacle.different_roles }
 
   name = lower.name
-  merged_names = lower.merged_names + [upper.name] + upper.merged_names
+  merged_names = lower.merged_names + [upper.name] + copy upper.merged_names
   marks = joined_tones(lower, upper) else combined(base, beneath, role, pair_sheet(lower, upper))
   Layer { name, merged_names, content: :drawing(role, marks) }
 }

@@ -52,6 +52,11 @@ pub type Base =
   | nothing       // It's in an isolated group.
   | outer_layers  // It's in a pass-through group.
 
+pub table base_of(blend: Blend) -> Base {
+  :isolated     => :nothing
+  :pass_through => :outer_layers
+}
+
 // Returns none for a group.
 pub fn Layer.role(self) -> Role? {
   if @content is :drawing(role, _) { role } else { none }
