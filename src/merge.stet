@@ -32,20 +32,22 @@ pub fn merge(base: Base, beneath: [Layer], lower: Layer, upper: Layer) -> Layer 
 
   name = lower.name
   merged_names = lower.merged_names + [upper.name] + copy upper.merged_names
-  marks = joined_tones(lower, upper) else combined(base, beneath, role, pair_sheet(lower, upper))
-  Layer { name, merged_names, content: :drawing(role, marks) }
+  if joined_tones(lower, upper) is some(tone) {
+    return Layer { name, merged_names, content: :drawing(role, tone) }
+  }
+
+  // A blank layer leaves its neighbor as it is, so that a tone isn't turned into pixels for it.
+  upper_sheet = sheet.of_layer(upper, :everything)
+  if upper_sheet.is_blank() { return Layer { ..lower, merged_names } }
+  var both = sheet.of_layer(lower, :everything)
+  if both.is_blank() { return Layer { ..copy upper, name, merged_names } }
+
+  both.lay(upper_sheet)
+  Layer { name, merged_names, content: :drawing(role, combined(base, beneath, role, both)) }
 }
 
 spec fn pair_effect(lower: Layer, upper: Layer, view: View, p: Point) -> Effect {
   layer_effect(lower, view, p).then(layer_effect(upper, view, p))
-}
-
-fn pair_sheet(lower: Layer, upper: Layer) -> Sheet {
-  claim every p: Point { result.at(p) == pair_effect(lower, upper, :everything, p) }
-
-  var both = sheet.of_layer(lower, :everything)
-  both.lay(sheet.of_layer(upper, :everything))
-  both
 }
 
 // Two areas of the same tone stay a tone, which is lighter than its dots would be.

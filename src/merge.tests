@@ -23,8 +23,10 @@ test "lettering only merges with lettering" {
   expect merge_top(balloon + balloon).role() == :lettering
 }
 
-test "tones stay a tone only if their dots are the same" {
+test "a tone stays a tone when it merges with a blank layer, or with the same dots" {
   sky = "tone Sky black x.; area rect 0 0 4 1;"
+  expect merge_top(sky + "paint Blank").content is :drawing(_, :tone(_, _))
+  expect merge_top("paint Blank;" + sky).content is :drawing(_, :tone(_, _))
   expect merge_top(sky + "tone b black x.; area rect 4 0 4 1").content is :drawing(_, :tone(_, _))
   expect merge_top(sky + "tone b black .x; area rect 4 0 4 1").content is :drawing(_, :paint(_))
 }

@@ -31,6 +31,13 @@ pub fn encode(page: Page) -> List<u8> {
   out
 }
 
+// Returns the bytes that a layer takes in a file, which don't depend on the other layers.
+pub fn size_of(layer: Layer) -> Size {
+  var out = List<u8>()
+  put_layer(edit out, layer)
+  out.size
+}
+
 fn put_layers(edit out: List<u8>, layers: [Layer]) {
   for layer in layers { put_layer(edit out, layer) }
   out.push(end_of_layers)

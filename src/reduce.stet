@@ -1,22 +1,33 @@
 // Makes every merge that it can in a page, from the bottom up.
 import ./bitmap { Point }
 import ./meaning { is_black, layer_effect, seen_on, stack_effect }
-import ./merge { merge }
 import ./page { Base, Layer, Page, View, base_of }
-import ./ungroup { ungroup }
+import ./page_file
+import ./policy { Policy }
 
-pub fn reduce(page: Page) -> Page {
+pub data Reduction { page: Page, policy: Policy }
+
+// A step that adds bytes is often paid for by later ones, so every step is taken if the file as a
+// whole gets no heavier.
+pub fn reduce(page: Page) -> Reduction {
   // Every pixel stays the same: with all lettering shown, with it hidden, and with only it shown.
   claim every view: View {
-    every p: Point { is_black(result, view, p) == is_black(page, view, p) }
+    every p: Point { is_black(result.page, view, p) == is_black(page, view, p) }
   }
 
-  claim result.width == page.width and result.height == page.height
+  claim result.page.width == page.width and result.page.height == page.height
 
-  Page { width: page.width, height: page.height, layers: reduce_stack(:paper, page.layers) }
+  fullest = reduce_by(:every_step, page)
+  if page_file.encode(fullest.page).size <= page_file.encode(page).size { return fullest }
+  reduce_by(:only_lighter, page)
 }
 
-fn reduce_stack(base: Base, layers: [Layer]) -> List<Layer> {
+pub fn reduce_by(policy: Policy, page: Page) -> Reduction {
+  layers = reduce_stack(policy, :paper, page.layers)
+  Reduction { page: Page { width: page.width, height: page.height, layers }, policy }
+}
+
+fn reduce_stack(policy: Policy, base: Base, layers: [Layer]) -> List<Layer> {
   claim every view: View {
     every p: Point {
       seen_on(base, stack_effect(result, view, p)) == seen_on(base, stack_effect(layers, view, p))
@@ -32,13 +43,13 @@ fn reduce_stack(base: Base, layers: [Layer]) -> List<Layer> {
       }
     }
 
-    place(base, edit stack, reduce_inside(layer))
+    place(policy, base, edit stack, reduce_inside(policy, layer))
   }
 
   stack
 }
 
-fn reduce_inside(layer: Layer) -> Layer {
+fn reduce_inside(policy: Policy, layer: Layer) -> Layer {
   claim every view: View {
     every p: Point {
       layer_effect(result, view, p) == layer_effect(layer, view, p)
@@ -50,12 +61,12 @@ fn reduce_inside(layer: Layer) -> Layer {
     name: layer.name,
     merged_names: layer.merged_names,
     mask: layer.mask,
-    content: :group(blend, reduce_stack(base_of(blend), layers)),
+    content: :group(blend, reduce_stack(policy, base_of(blend), layers)),
   }
 }
 
 // Puts a layer on the stack, or if it's a group that can go, each of its layers.
-fn place(base: Base, edit stack: List<Layer>, layer: Layer) {
+fn place(policy: Policy, base: Base, edit stack: List<Layer>, layer: Layer) {
   claim every view: View {
     every p: Point {
       seen_on(base, stack_effect(stack, view, p))
@@ -63,8 +74,8 @@ fn place(base: Base, edit stack: List<Layer>, layer: Layer) {
     }
   }
 
-  if layer.content is not :group(_, _) { return merge_down(base, edit stack, layer) }
-  freed = ungroup(layer) catch _ { return stack.push(layer) }
+  if layer.content is not :group(_, _) { return merge_down(policy, base, edit stack, layer) }
+  freed = policy.ungroup(layer) catch _ { return stack.push(layer) }
   for at, inner in freed {
     invariant every view: View {
       every p: Point {
@@ -75,13 +86,13 @@ fn place(base: Base, edit stack: List<Layer>, layer: Layer) {
       }
     }
 
-    place(base, edit stack, inner)
+    place(policy, base, edit stack, inner)
   }
 }
 
 // A merge can clear the way for one below it, as when paint covers an inversion, so this goes on
 // down until something prevents one.
-fn merge_down(base: Base, edit stack: List<Layer>, layer: Layer) {
+fn merge_down(policy: Policy, base: Base, edit stack: List<Layer>, layer: Layer) {
   claim every view: View {
     every p: Point {
       seen_on(base, stack_effect(stack, view, p))
@@ -99,7 +110,7 @@ fn merge_down(base: Base, edit stack: List<Layer>, layer: Layer) {
     }
 
     last = stack.size - 1
-    top = merge(base, stack[..last], stack[last], top) catch _ { break }
+    top = policy.merge(base, stack[..last], stack[last], top) catch _ { break }
     stack.truncate(last)
   }
 

@@ -1,15 +1,16 @@
 import ./page { Role }
 import ./sample_pages { random_page, slow_render, strip_page }
+import ./sketch
 
 fn names_left(lines: Str) -> List<Text> {
-  reduce(strip_page(lines)).layers.map(layer => layer.name)
+  reduce_by(:every_step, strip_page(lines)).page.layers.map(layer => layer.name)
 }
 
 const balloon = "paint Balloon lettering; white rect 2 0 4 1;"
 const face = "paint Face; black rect 3 0 2 1;"
 
 test "drawing behind a balloon is kept" {
-  reduced = reduce(strip_page("paint Paper; {face} {balloon}"))
+  reduced = reduce(strip_page("paint Paper; {face} {balloon}")).page
   expect reduced.layers.size == 2
   expect reduced.layers[0].content == strip_page(face).layers[0].content
 }
@@ -33,9 +34,9 @@ test "a white balloon on bare paper doesn't prevent a merge, since hiding it cha
 
 expect names_left("") == []
 
-test "every pixel stays the same" (seed: u32, view: View) {
+test "every pixel stays the same" (seed: u32, view: View, policy: Policy) {
   sample = random_page(seed)
-  expect slow_render(reduce(sample), view) == slow_render(sample, view)
+  expect slow_render(reduce_by(policy, sample).page, view) == slow_render(sample, view)
 }
 
 // Lists each drawing that has gone into these layers, with the role that it has there.
@@ -46,12 +47,42 @@ fn roles_by_name(layers: [Layer]) -> List<(Text, Role)> {
   })
 }
 
-test "every drawing is accounted for, in its order and its role" (seed: u32) {
+test "every drawing is accounted for, in its order and its role" (seed: u32, policy: Policy) {
   sample = random_page(seed)
-  expect roles_by_name(reduce(sample).layers) == roles_by_name(sample.layers)
+  expect roles_by_name(reduce_by(policy, sample).page.layers) == roles_by_name(sample.layers)
 }
 
-test "a second run finds nothing more to merge" (seed: u32) {
-  reduced = reduce(random_page(seed))
-  expect reduce(reduced) == reduced
+test "a second run finds nothing more to merge" (seed: u32, policy: Policy) {
+  reduced = reduce_by(policy, random_page(seed))
+  expect reduce_by(policy, reduced.page) == reduced
+}
+
+test "the file never gets heavier" (seed: u32) {
+  sample = random_page(seed)
+  for reduced in [reduce(sample), reduce_by(:only_lighter, sample)] {
+    expect page_file.encode(reduced.page).size <= page_file.encode(sample).size
+  }
+}
+
+const two_tones = """
+  page 640 640
+  tone Fine black x....../......./...x...
+    area rect 0 0 640 640
+  tone Coarse black xx.../xx.../...../...../.....
+    area rect 0 0 640 640
+  tone More black xx.../xx.../...../...../.....
+    area rect 0 0 64 64
+
+  """
+
+test "tones that would be heavier as pixels stay apart, and the rest is merged" {
+  reduced = reduce(sketch.parse(two_tones))
+  expect reduced.policy == :only_lighter
+  expect reduced.page.layers.map(layer => layer.name) == ["Fine", "Coarse"]
+}
+
+test "a heavy merge is made if later ones pay for it" {
+  cover = "paint Top\nwhite rect 0 0 640 320\npaint Bottom\nwhite rect 0 320 640 320"
+  reduced = reduce(sketch.parse(two_tones + cover))
+  expect reduced.policy == :every_step and reduced.page.layers.size == 1
 }

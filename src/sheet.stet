@@ -22,6 +22,8 @@ pub fn Sheet.new() -> Sheet {
   Sheet { paint: Paint { opaque: Bitmap(), black: Bitmap() }, inverted: Bitmap() }
 }
 
+pub fn Sheet.is_blank(self) -> Bool { @paint.opaque.is_empty() and @inverted.is_empty() }
+
 // Lays another sheet on top of this one.
 pub fn Sheet.lay(edit self, upper: Sheet) {
   claim every p: Point { @at(p) == (old self).at(p).then(upper.at(p)) }
