@@ -1,0 +1,108 @@
+// Lists the layers that are left, and what prevented each remaining merge.
+import printf
+import ./merge { Obstacle }
+import ./page { Base, Content, Layer, View, base_of }
+import ./policy { Heavier, Policy }
+import ./reduce { Reduction }
+import ./ungroup { Confines }
+
+pub data Totals { layers: Int, bytes: Int }
+
+// A group counts as a layer too.
+pub fn count_layers(layers: [Layer]) -> Int {
+  layers.sum(layer => if layer.content is :group(_, inner) { 1 + count_layers(inner) } else { 1 })
+}
+
+pub fn report(before: Totals, after: Totals, reduction: Reduction) -> Text {
+  var out = "Before: {describe_totals(before)}\nAfter:  {describe_totals(after)}\n"
+  if reduction.policy == :only_lighter {
+    out.add("Making every merge would give a heavier file, so those that add bytes weren't made.\n")
+  }
+
+  if not reduction.page.layers.is_empty() { out.add("\nFrom the top down:\n") }
+  add_stack(edit out, reduction.policy, :paper, reduction.page.layers, "")
+  out
+}
+
+fn describe_totals(totals: Totals) -> Text {
+  "{totals.layers.with_noun("layer")}, {totals.bytes.with_noun("byte")}"
+}
+
+fn add_stack(edit out: Text, policy: Policy, base: Base, layers: [Layer], indent: Str) {
+  for at in reverse 0..layers.size {
+    layer = layers[at]
+    out.add("{indent}{quoted(layer.name)} ({describe_content(layer.content)})\n")
+    if not layer.merged_names.is_empty() {
+      names = layer.merged_names.map(name => quoted(name)).join(", ")
+      out.add("{indent}  merged with {names}\n")
+    }
+
+    if at > 0 {
+      reason = why_apart(policy, base, layers[..at - 1], layers[at - 1], layer)
+      out.add("{indent}  apart from {quoted(layers[at - 1].name)}: {reason}\n")
+    }
+
+    if layer.content is :group(blend, inner) {
+      out.add("{indent}  stays a group: {why_grouped(policy, layer)}\n")
+      add_stack(edit out, policy, base_of(blend), inner, indent + "    ")
+    }
+  }
+}
+
+fn quoted(name: Str) -> Text { "\"{printf.replace_control_chars(name)}\"" }
+
+fn describe_content(content: Content) -> Text {
+  match content {
+    :drawing(role, :paint(_)) => "{role.name}"
+    :drawing(role, :tone(_, _)) => "{role.name}, tone"
+    :drawing(role, :invert(_)) => "{role.name}, inverts"
+    :group(:isolated, _) => "isolated group"
+    :group(:pass_through, _) => "group"
+  }
+}
+
+// This tries the merge again, so the reason is about the layers as they were saved.
+fn why_apart(policy: Policy, base: Base, beneath: [Layer], lower: Layer, upper: Layer) -> Text {
+  _ = policy.merge(base, beneath, lower, upper) catch e {
+    return match e {
+      Obstacle(obstacle) => describe_obstacle(obstacle, lower, upper)
+      Heavier(growth) => "merging them would add {growth.extra_bytes.with_noun("byte")}"
+    }
+  }
+
+  panic("a reduced page has no merge left to make")
+}
+
+fn describe_obstacle(obstacle: Obstacle, lower: Layer, upper: Layer) -> Text {
+  inverter = quoted(if upper.content is :drawing(_, :invert(_)) { upper.name } else { lower.name })
+  match obstacle {
+    :group => "{quoted(if upper.role() is none { upper.name } else { lower.name })} stays a group"
+    :different_roles => "lettering is never merged with artwork"
+    :inverts_other_role(point) if upper.role() == :artwork => {
+      "{inverter} inverts lettering at {point}, and no paint there suits it both shown and hidden"
+    }
+    :inverts_other_role(point) => {
+      "{inverter} inverts artwork at {point}, which would be copied into the lettering"
+    }
+    :inverts_outside_group(point) => "{inverter} inverts what's beneath their group at {point}"
+  }
+}
+
+fn why_grouped(policy: Policy, group: Layer) -> Text {
+  _ = policy.ungroup(group) catch e {
+    return match e {
+      Confines(leak) => {
+        "without it, an inversion would get out at {leak.point} {describe_view(leak.view)}"
+      }
+      Heavier(growth) => "ungrouping it would add {growth.extra_bytes.with_noun("byte")}"
+    }
+  }
+
+  panic("a reduced page has no group left to dissolve")
+}
+
+table describe_view(view: View) -> Str {
+  :everything => "with the lettering shown"
+  :artwork    => "with the lettering hidden"
+  :lettering  => "with only the lettering shown"
+}

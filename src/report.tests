@@ -1,0 +1,92 @@
+import ./page { Page }
+import ./reduce { reduce_by }
+import ./sample_pages { random_page, strip_page }
+import ./sketch
+
+fn report_on(sample: Page, policy: Policy = :every_step) -> Text {
+  report(
+    Totals { layers: 1200, bytes: 9 },
+    Totals { layers: 1, bytes: 1 },
+    reduce_by(policy, sample),
+  )
+}
+
+test "each layer is listed with what keeps it apart" {
+  sample = strip_page("""
+    paint Face; black rect 0 0 4 1; paint Hair
+    paint Balloon lettering; white rect 2 0 4 1
+    invert Boom lettering; area rect 0 0 1 1
+    paint Line; black rect 7 0 1 1
+    invert Flash; area rect 3 0 1 1
+    group Inset isolated
+      paint Word lettering; black rect 5 0 1 1
+      invert Night; area rect 0 0 8 1
+    end
+    """)
+
+  expect report_on(sample) == """
+    Before: 1,200 layers, 9 bytes
+    After:  1 layer, 1 byte
+
+    From the top down:
+    "Inset" (isolated group)
+      apart from "Flash": "Inset" stays a group
+      stays a group: without it, an inversion would get out at (5, 0) with the lettering hidden
+        "Night" (artwork, inverts)
+          apart from "Word": lettering is never merged with artwork
+        "Word" (lettering)
+    "Flash" (artwork, inverts)
+      apart from "Line": "Flash" inverts lettering at (3, 0), and no paint there suits it both shown and hidden
+    "Line" (artwork)
+      apart from "Boom": lettering is never merged with artwork
+    "Boom" (lettering, inverts)
+      apart from "Balloon": "Boom" inverts artwork at (0, 0), which would be copied into the lettering
+    "Balloon" (lettering)
+      apart from "Face": lettering is never merged with artwork
+    "Face" (artwork)
+      merged with "Hair"
+
+    """
+}
+
+test "a step that was too heavy says by how much" {
+  sample = sketch.parse("""
+    page 256 256
+    group Panel
+      mask oval 0 0 256 256
+      tone Fine black x....../.......
+        area rect 0 0 256 256
+      tone Coarse black xx.../.....
+        area rect 0 0 256 256
+      paint Word lettering
+        black rect 0 0 1 1
+      invert Boom lettering
+        area rect 0 0 256 256
+    end
+    """)
+
+  text = report_on(sample, :only_lighter)
+  expect text.contains("those that add bytes weren't made")
+  expect text.contains("stays a group: ungrouping it would add ")
+  expect text.contains(`apart from "Fine": merging them would add `)
+}
+
+test "an inversion that leaves a kept group is named" {
+  stack = strip_page("paint Line; black rect 0 0 1 1; invert Flash; area rect 0 0 2 1").layers
+  expect why_apart(:only_lighter, :outer_layers, [], stack[0], stack[1])
+    == `"Flash" inverts what's beneath their group at (1, 0)`
+}
+
+expect quoted("a\nb") == "\"a\u{fffd}b\""
+
+fn count_neighbors(layers: [Layer]) -> Int {
+  inside =
+    layers.sum(layer => if layer.content is :group(_, inner) { count_neighbors(inner) } else { 0 })
+  max(layers.size - 1, 0) + inside
+}
+
+test "every remaining pair has a reason" (seed: u32, policy: Policy) {
+  sample = random_page(seed)
+  left = reduce_by(policy, sample).page.layers
+  expect report_on(sample, policy).count("apart from") == count_neighbors(left)
+}
