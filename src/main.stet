@@ -5,15 +5,21 @@ import system
 import ./page { Page, View }
 import ./page_file
 import ./png
+import ./reduce { reduce }
+import ./report { Totals, count_layers, report }
 import ./sheet
 import ./sketch
+
+// A file is only ever written by `save`, and only once it's known not to be the input.
+claim never uses files except [files.read, save]
 
 // Merges the layers of a manga page wherever the picture stays the same.
 data Options { command: Command }
 
 type Command =
+  | reduce(page: cli.File, output: cli.File)  // merge layers, and explain those that stay apart
   | render(page: cli.File, picture: cli.File, Render)  // draw a page as a PNG file
-  | pack(sketch: cli.File, page: cli.File)             // make a page from a text file of shapes
+  | pack(sketch: cli.File, page: cli.File)  // make a page from a text file of shapes
 
 data Render {
   show: View = :everything,  // the layers to draw
@@ -37,6 +43,8 @@ fn decode(file: cli.File, bytes: [u8]) -> Page {
 
 // Every command saves through here, so that none can replace the file that it read.
 fn save(input: cli.File, output: cli.File, bytes: [u8]) {
+  claim before io.save(path, _, _) { io.is_same_file(input.path(), path) returned false }
+
   is_input = io.is_same_file(input.path(), output.path()) catch e {
     fail Failure.write_failed("{e}")
   }
@@ -46,6 +54,27 @@ fn save(input: cli.File, output: cli.File, bytes: [u8]) {
   }
 
   io.save(output.path(), bytes) catch e { fail Failure.write_failed("{e}") }
+}
+
+fn reduce_file(input: cli.File, output: cli.File) {
+  bytes = read(input)
+  original = decode(input, bytes)
+  reduction = reduce(original)
+  lighter = page_file.encode(reduction.page)
+
+  // The proofs end at the reduced page, so this checks that the file really holds it.
+  read_back = page_file.decode(lighter) catch damage { panic("wrote a bad page: {damage.message}") }
+  if read_back != reduction.page {
+    panic("the reduced page doesn't read back as it was written")
+  }
+
+  before = Totals { layers: count_layers(original.layers), bytes: bytes.size }
+  after = Totals { layers: count_layers(reduction.page.layers), bytes: lighter.size }
+  explanation = report(before, after, reduction)
+  save(input, output, lighter)
+  io.with_stdout(add => add(explanation)) catch e {
+    fail Failure.write_failed("the page was saved, but its report is incomplete: {e}")
+  }
 }
 
 fn render(input: cli.File, output: cli.File, view: View) {
@@ -65,6 +94,7 @@ fn pack(input: cli.File, output: cli.File) {
 
 fn run(command: Command) {
   match command {
+    :reduce(input, output) => reduce_file(input, output)
     :render(input, output, options) => render(input, output, options.show)
     :pack(input, output) => pack(input, output)
   }

@@ -1,6 +1,8 @@
 // These tests run the real main on a simulated machine.
-import server/scenarios { CommandResult, read_file_bytes, run_command, write_file }
-import ./sample_pages { random_page }
+import server/scenarios {
+  CommandResult, check_all_or_nothing, check_concurrent, read_file_bytes, run_command, write_file,
+}
+import ./sample_pages { random_page, slow_render, strip_page }
 
 fn with_page(sample: Page, scene: fn()) {
   bytes = page_file.encode(sample)
@@ -9,6 +11,43 @@ fn with_page(sample: Page, scene: fn()) {
 
 fn refusal(exit_code: Int, message: Str) -> CommandResult {
   CommandResult { exit_code, stderr: "manga-layers: {message}\n" }
+}
+
+test "reduce saves a lighter page, and prints its report" with scenarios {
+  sample = strip_page("paint a; black rect 0 0 2 1; paint b; black rect 2 0 2 1; paint c lettering")
+  expected = """
+    Before: 3 layers, 90 bytes
+    After:  2 layers, 57 bytes
+
+    From the top down:
+    "c" (lettering)
+      apart from "a": lettering is never merged with artwork
+    "a" (artwork)
+      merged with "b"
+
+    """
+
+  with_page(sample, () => {
+    expect run_command("reduce in.mlp out.mlp") == CommandResult { stdout: expected }
+    expect read_file_bytes("out.mlp")?.size == 57
+  })
+}
+
+test "the saved page looks like the original" (seed: u32) with scenarios {
+  sample = random_page(seed)
+  with_page(sample, () => {
+    expect run_command("reduce in.mlp out.mlp").exit_code == 0
+    saved = page_file.decode(read_file_bytes("out.mlp") else panic("nothing was saved"))
+    for view in View.all { expect slow_render(saved, view) == slow_render(sample, view) }
+  })
+}
+
+test "whatever fails, the output is the old file or the new one" with scenarios {
+  with_page(random_page(1), () => check_all_or_nothing("reduce in.mlp notes"))
+}
+
+test "two runs with one output act as if one ran after the other" with scenarios {
+  with_page(random_page(1), () => check_concurrent("reduce in.mlp out", "render in.mlp out"))
 }
 
 test "render draws the layers that are asked for" (seed: u32, view: View) with scenarios {
@@ -20,7 +59,7 @@ test "render draws the layers that are asked for" (seed: u32, view: View) with s
 }
 
 test "each failure has its message and exit code" with scenarios {
-  command = "render"
+  command = each("reduce", "render")
   with_page(random_page(1), () => {
     expect run_command("{command} notes out") == refusal(1, "notes: this isn't an .mlp page")
     expect run_command("{command} x out") == refusal(2, "\"x\": no such file or folder")
