@@ -23,8 +23,9 @@ either **artwork** or **lettering** (balloons, words and sound effects). A hidde
     layer   = kind u8, flags u8, names, the mask's bitmap if there is one, body
     names   = count var, (size var, UTF-8) ...     its own, then any that were merged into it
     bitmap  = count var, (gap var, tile) ...
-    tile    = 0 var, changed u64, row u64 ...      a new tile
-            | n var                                the same as this layer's nth new tile, from 1
+    tile    = 0 var, row u64 × 64                  a new tile, from its top row down
+            | 1 var                                every bit is set
+            | n var                                2 repeats this layer's first new tile, and so on
 
 | Kind | Body |
 |-|-|
@@ -38,8 +39,7 @@ either **artwork** or **lettering** (balloons, words and sound effects). A hidde
 - Flag 1 says that there's a mask. Flag 2 marks lettering, or on a group that it's isolated.
 - A tile is 64 pixels square, and its number is 1024 × its row + its column. A bitmap lists its
   tiles in order, and `gap` is how many numbers it skips before each. A missing tile is blank.
-- Bit y of `changed` is set if row y differs from the one above it, and only those rows are stored.
-  The row above the first is blank. In a tile's or a pattern's row, the lowest bit is at the left.
+- In a tile's or a pattern's row, the lowest bit is at the left.
 - No bit may be set outside the page or a pattern's width, and no other flag may be set.
 
 ## Sketches

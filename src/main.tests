@@ -16,8 +16,8 @@ fn refusal(exit_code: Int, message: Str) -> CommandResult {
 test "reduce saves a lighter page, and prints its report" with scenarios {
   sample = strip_page("paint a; black rect 0 0 2 1; paint b; black rect 2 0 2 1; paint c lettering")
   expected = """
-    Before: 3 layers, 90 bytes
-    After:  2 layers, 57 bytes
+    Before: 3 layers, 1,066 bytes
+    After:  2 layers, 545 bytes
 
     From the top down:
     "c" (lettering)
@@ -29,7 +29,7 @@ test "reduce saves a lighter page, and prints its report" with scenarios {
 
   with_page(sample, () => {
     expect run_command("reduce in.mlp out.mlp") == CommandResult { stdout: expected }
-    expect read_file_bytes("out.mlp")?.size == 57
+    expect read_file_bytes("out.mlp")?.size == 545
   })
 }
 

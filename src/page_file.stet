@@ -22,6 +22,9 @@ const mask_flag: u8 = 1
 const lettering_flag: u8 = 2
 const isolated_flag: u8 = 2
 
+const new_tile = 0
+const solid_tile = 1
+
 pub fn encode(page: Page) -> List<u8> {
   var out = copy magic.bytes
   out.put_le16(page.width)
@@ -66,25 +69,25 @@ fn put_layer(edit out: List<u8>, layer: Layer) {
   cursor.put_length_prefixed(edit out, layer.name)
   for name in layer.merged_names { cursor.put_length_prefixed(edit out, name) }
 
-  var numbers = Map<Rows, Size>()
-  if layer.mask is some(mask) { put_bitmap(edit out, mask, edit numbers) }
+  var codes = Map<Rows, Size>()
+  if layer.mask is some(mask) { put_bitmap(edit out, mask, edit codes) }
   match layer.content {
     :drawing(_, :paint(paint)) => {
-      put_bitmap(edit out, paint.opaque, edit numbers)
-      put_bitmap(edit out, paint.black, edit numbers)
+      put_bitmap(edit out, paint.opaque, edit codes)
+      put_bitmap(edit out, paint.black, edit codes)
     }
     :drawing(_, :tone(tone, area)) => {
       out.extend([u8(tone.ink == :black), u8(tone.pattern.width), u8(tone.pattern.rows.size)])
       for row in tone.pattern.rows { leb128.put(edit out, row) }
-      put_bitmap(edit out, area, edit numbers)
+      put_bitmap(edit out, area, edit codes)
     }
-    :drawing(_, :invert(area)) => put_bitmap(edit out, area, edit numbers)
+    :drawing(_, :invert(area)) => put_bitmap(edit out, area, edit codes)
     :group(_, layers) => put_layers(edit out, layers)
   }
 }
 
-// `numbers` has the tiles that this layer has written so far.
-fn put_bitmap(edit out: List<u8>, bitmap: Bitmap, edit numbers: Map<Rows, Size>) {
+// `codes` has the tiles that this layer has written so far.
+fn put_bitmap(edit out: List<u8>, bitmap: Bitmap, edit codes: Map<Rows, Size>) {
   leb128.put(edit out, u64(bitmap.tiles.size))
   var next = 0
   for spot in bitmap.tiles.keys().sorted() {
@@ -93,26 +96,15 @@ fn put_bitmap(edit out: List<u8>, bitmap: Bitmap, edit numbers: Map<Rows, Size>)
     next = position + 1
 
     rows = bitmap.tiles[spot].value
-    if numbers.get(rows) is some(number) {
-      leb128.put(edit out, u64(number))
+    if rows == tile.solid_rows {
+      out.push(solid_tile)
+    } else if codes.get(rows) is some(code) {
+      leb128.put(edit out, u64(code))
     } else {
-      numbers[rows] = numbers.size + 1
-      out.push(0)
-      put_rows(edit out, rows)
+      codes[rows] = solid_tile + 1 + codes.size
+      out.push(new_tile)
+      for row in rows { out.put_le64(row) }
     }
-  }
-}
-
-fn put_rows(edit out: List<u8>, rows: Rows) {
-  var changed: u64 = 0, above: u64 = 0
-  for y, row in rows {
-    changed |= u64(row != above) << y
-    above = row
-  }
-
-  out.put_le64(changed)
-  for y, row in rows {
-    if ((changed >> y) & 1) == 1 { out.put_le64(row) }
   }
 }
 
@@ -175,7 +167,7 @@ fn Reader.layer(edit self, kind: u8, depth: Int) -> Layer {
   var merged_names = List<Text>()
   for _ in 1..name_count { merged_names.push(@name()) }
 
-  var seen = List<Tile>()
+  var seen: List<Tile> = [Frozen.of(tile.solid_rows)]
   mask = if (flags & mask_flag) != 0 { some(@bitmap(edit seen)) } else { none }
   role: Role = if (flags & lettering_flag) != 0 { :lettering } else { :artwork }
   content: Content = match kind {
@@ -217,7 +209,7 @@ fn Reader.tone(edit self) -> Tone {
   Tone { ink, pattern: Pattern { width, rows: PatternRows.of(rows) else fail Damage.bad_tone } }
 }
 
-// `seen` has the new tiles that this layer has had so far.
+// `seen` has the tiles that this layer can repeat, in the order of their codes.
 fn Reader.bitmap(edit self, edit seen: List<Tile>) -> Bitmap {
   var bitmap = Bitmap(), next = 0
   for _ in 0..@input.varint_size() {
@@ -226,13 +218,13 @@ fn Reader.bitmap(edit self, edit seen: List<Tile>) -> Bitmap {
     spot = Spot { row, column: position % spots_per_row }
     next = position + 1
 
-    var number = @input.varint_size()
-    if number == 0 {
+    var code = @input.varint_size()
+    if code == new_tile {
       seen.push(Frozen.of(@rows()))
-      number = seen.size
+      code = seen.size
     }
 
-    found = seen.get(number - 1) else fail Damage.unknown_tile
+    found = seen.get(code - 1) else fail Damage.unknown_tile
     if not @is_on_page(spot, found.value) { fail Damage.outside_page }
     bitmap.put(spot, found)
   }
@@ -241,13 +233,8 @@ fn Reader.bitmap(edit self, edit seen: List<Tile>) -> Bitmap {
 }
 
 fn Reader.rows(edit self) -> Rows {
-  changed = @input.le64()
-  var rows = tile.blank_rows, row: u64 = 0
-  for y in 0..tile.side {
-    if ((changed >> y) & 1) == 1 { row = @input.le64() }
-    rows[y] = row
-  }
-
+  var rows = tile.blank_rows
+  for edit row in rows { row = @input.le64() }
   rows
 }
 

@@ -12,7 +12,12 @@ fn small_page(layers: [u8]) -> List<u8> { sealed(concat([[3, 0, 2, 0], layers, [
 
 // A bitmap whose only tile is new, and has the same pixels in its first `height` rows.
 fn one_tile(row: u8, height: Int) -> List<u8> {
-  concat([[1, 0, 0], (u64(1) | (u64(1) << height)).le_bytes(), u64(row).le_bytes(), [0; 8]])
+  var bytes: List<u8> = [1, 0, 0]
+  for y in 0..64 {
+    bytes.put_le64(if y < height { row } else { 0 })
+  }
+
+  bytes
 }
 
 test "a page reads back as it was written" (seed: u32) {
@@ -30,7 +35,17 @@ test "the bytes are those of FORMAT.md" {
   }
 
   sample = Page { width: 3, height: 2, layers: [layer] }
-  bytes = small_page(concat([[1, 2, 2, 1, 'a', 2, 'b', 'c'], one_tile(6, 1), [1, 0, 1]]))
+  bytes = small_page(concat([[1, 2, 2, 1, 'a', 2, 'b', 'c'], one_tile(6, 1), [1, 0, 2]]))
+  expect encode(sample) == bytes
+  expect decode(bytes) == sample
+}
+
+test "a solid tile takes two bytes" {
+  var area = Bitmap()
+  for y in 0..64 { area.add_span(u16(y), 64, 128) }
+  layer = Layer { name: "", content: :drawing(:artwork, :invert(area)) }
+  sample = Page { width: 128, height: 64, layers: [layer] }
+  bytes = sealed([128, 0, 64, 0, 3, 0, 1, 0, 1, 1, 1, 0])
   expect encode(sample) == bytes
   expect decode(bytes) == sample
 }
@@ -50,7 +65,7 @@ test "each kind of damage is named" {
   expect decode(small_page([2, 0, 1, 0, 1, 65, 1, 1, 0])) fails :bad_tone
   expect decode(small_page([2, 0, 1, 0, 1, 1, 0, 0])) fails :bad_tone
   expect decode(small_page([2, 0, 1, 0, 1, 1, 1, 2, 0])) fails :bad_tone
-  expect decode(small_page([3, 0, 1, 0, 1, 0, 1])) fails :unknown_tile
+  expect decode(small_page([3, 0, 1, 0, 1, 0, 2])) fails :unknown_tile
   expect decode(small_page(concat([[1, 0, 1, 0, 0], one_tile(1, 1)]))) fails :black_on_clear
 }
 
@@ -58,6 +73,7 @@ test "pixels may reach the page's edges, but not pass them" {
   expect decode(small_page(concat([[3, 0, 1, 0], one_tile(7, 2)]))).layers.size == 1
   expect decode(small_page(concat([[3, 0, 1, 0], one_tile(8, 2)]))) fails :outside_page
   expect decode(small_page(concat([[3, 0, 1, 0], one_tile(7, 3)]))) fails :outside_page
+  expect decode(small_page([3, 0, 1, 0, 1, 0, 1])) fails :outside_page
   expect decode(small_page([3, 0, 1, 0, 1, 255, 255, 255, 1, 0])) fails :outside_page
 }
 
@@ -84,10 +100,15 @@ test "a wrong byte under a good checksum is refused, or gives a page that can be
   seed: u32,
   position: u16,
   byte: u8,
+  skips_blank_rows: Bool,  // Most of a file is blank rows, which would take nearly every try.
 ) {
   good = encode(random_page(seed))
   var body = copy good[4..good.size - 4]
-  body[Int(position) % body.size] = byte
+  targets = List.filled_by(body.size, at => at).filter(at => {
+    not skips_blank_rows or body[max(at - 2, 0)..at + 1].any(near => near != 0)
+  })
+
+  body[targets[Int(position) % targets.size]] = byte
   bytes = sealed(body)
   found = decode(bytes) catch _ { return }
   expect decode(encode(found)) == found

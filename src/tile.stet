@@ -8,6 +8,7 @@ pub type Rows = [u64; 64]
 pub type Tile = Frozen<Rows>
 
 pub const blank_rows: Rows = [0; 64]
+pub const solid_rows: Rows = [u64.max_value(); 64]
 
 pub type Operation = union | intersection | difference | toggle
 
