@@ -6,7 +6,8 @@
   artwork can't be told from any other white shape, and is merged like one.
 - **What if merging makes the file heavier?** The spec asks both for every merge and for a lighter
   file, but a dot pattern can take far more bytes once it's turned into pixels. The lighter file
-  wins: if making every merge would give a heavier file, only those that add no bytes are made.
+  wins: if making every merge would give a heavier file, merges are made from the bottom up for as
+  long as the bytes saved so far pay for them, and the report names the rest.
 - **May artwork be copied into lettering?** The spec only forbids the other direction. Taken as no,
   since a later edition replaces the lettering: it also has to look the same by itself.
 

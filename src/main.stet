@@ -2,11 +2,11 @@
 import cli
 import io
 import system
-import ./page { Page, View }
+import ./page { Page, View, count_layers }
 import ./page_file
 import ./png
 import ./reduce { reduce }
-import ./report { Totals, count_layers, report }
+import ./report { Totals, report }
 import ./sheet
 import ./sketch
 

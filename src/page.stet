@@ -61,3 +61,8 @@ pub table base_of(blend: Blend) -> Base {
 pub fn Layer.role(self) -> Role? {
   if @content is :drawing(role, _) { role } else { none }
 }
+
+// A group counts as a layer too.
+pub fn count_layers(layers: [Layer]) -> Int {
+  layers.sum(layer => if layer.content is :group(_, inner) { 1 + count_layers(inner) } else { 1 })
+}

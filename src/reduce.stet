@@ -1,14 +1,14 @@
 // Makes every merge that it can in a page, from the bottom up.
 import ./bitmap { Point }
+import ./budget { Budget }
 import ./meaning { is_black, layer_effect, seen_on, stack_effect }
-import ./page { Base, Layer, Page, View, base_of }
+import ./page { Base, Layer, Page, View, base_of, count_layers }
 import ./page_file
-import ./policy { Policy }
 
-pub data Reduction { page: Page, policy: Policy }
+pub data Reduction { page: Page, budget: Budget }
 
-// A step that adds bytes is often paid for by later ones, so every step is taken if the file as a
-// whole gets no heavier.
+// A step that adds bytes is often paid for by those that it leads to, so this first takes every
+// step, and only counts the bytes of each if the file as a whole got heavier.
 pub fn reduce(page: Page) -> Reduction {
   // Every pixel stays the same: with all lettering shown, with it hidden, and with only it shown.
   claim every view: View {
@@ -17,17 +17,32 @@ pub fn reduce(page: Page) -> Reduction {
 
   claim result.page.width == page.width and result.page.height == page.height
 
-  fullest = reduce_by(:every_step, page)
+  fullest = reduce_within(Budget { spare_bytes: none }, page)
   if page_file.encode(fullest.page).size <= page_file.encode(page).size { return fullest }
-  reduce_by(:only_lighter, page)
+  reduce_within(Budget { spare_bytes: 0 }, page)
 }
 
-pub fn reduce_by(policy: Policy, page: Page) -> Reduction {
-  layers = reduce_stack(policy, :paper, page.layers)
-  Reduction { page: Page { width: page.width, height: page.height, layers }, policy }
+pub fn reduce_within(take budget: Budget, page: Page) -> Reduction {
+  var layers = copy page.layers
+  loop {
+    invariant every view: View {
+      every p: Point {
+        seen_on(:paper, stack_effect(layers, view, p))
+          == seen_on(:paper, stack_effect(page.layers, view, p))
+      }
+    }
+
+    // Bytes that are saved higher up can pay for a step that was refused, so that takes another
+    // pass.
+    count = count_layers(layers)
+    layers = reduce_stack(edit budget, :paper, layers)
+    if budget.spare_bytes is none or count_layers(layers) == count { break }
+  }
+
+  Reduction { page: Page { width: page.width, height: page.height, layers }, budget }
 }
 
-fn reduce_stack(policy: Policy, base: Base, layers: [Layer]) -> List<Layer> {
+fn reduce_stack(edit budget: Budget, base: Base, layers: [Layer]) -> List<Layer> {
   claim every view: View {
     every p: Point {
       seen_on(base, stack_effect(result, view, p)) == seen_on(base, stack_effect(layers, view, p))
@@ -43,13 +58,13 @@ fn reduce_stack(policy: Policy, base: Base, layers: [Layer]) -> List<Layer> {
       }
     }
 
-    place(policy, base, edit stack, reduce_inside(policy, layer))
+    place(edit budget, base, edit stack, reduce_inside(edit budget, layer))
   }
 
   stack
 }
 
-fn reduce_inside(policy: Policy, layer: Layer) -> Layer {
+fn reduce_inside(edit budget: Budget, layer: Layer) -> Layer {
   claim every view: View {
     every p: Point {
       layer_effect(result, view, p) == layer_effect(layer, view, p)
@@ -61,12 +76,12 @@ fn reduce_inside(policy: Policy, layer: Layer) -> Layer {
     name: layer.name,
     merged_names: layer.merged_names,
     mask: layer.mask,
-    content: :group(blend, reduce_stack(policy, base_of(blend), layers)),
+    content: :group(blend, reduce_stack(edit budget, base_of(blend), layers)),
   }
 }
 
 // Puts a layer on the stack, or if it's a group that can go, each of its layers.
-fn place(policy: Policy, base: Base, edit stack: List<Layer>, layer: Layer) {
+fn place(edit budget: Budget, base: Base, edit stack: List<Layer>, layer: Layer) {
   claim every view: View {
     every p: Point {
       seen_on(base, stack_effect(stack, view, p))
@@ -74,8 +89,8 @@ fn place(policy: Policy, base: Base, edit stack: List<Layer>, layer: Layer) {
     }
   }
 
-  if layer.content is not :group(_, _) { return merge_down(policy, base, edit stack, layer) }
-  freed = policy.ungroup(layer) catch _ { return stack.push(layer) }
+  if layer.content is not :group(_, _) { return merge_down(edit budget, base, edit stack, layer) }
+  freed = budget.ungroup(layer) catch _ { return stack.push(layer) }
   for at, inner in freed {
     invariant every view: View {
       every p: Point {
@@ -86,13 +101,13 @@ fn place(policy: Policy, base: Base, edit stack: List<Layer>, layer: Layer) {
       }
     }
 
-    place(policy, base, edit stack, inner)
+    place(edit budget, base, edit stack, inner)
   }
 }
 
 // A merge can clear the way for one below it, as when paint covers an inversion, so this goes on
 // down until something prevents one.
-fn merge_down(policy: Policy, base: Base, edit stack: List<Layer>, layer: Layer) {
+fn merge_down(edit budget: Budget, base: Base, edit stack: List<Layer>, layer: Layer) {
   claim every view: View {
     every p: Point {
       seen_on(base, stack_effect(stack, view, p))
@@ -110,7 +125,7 @@ fn merge_down(policy: Policy, base: Base, edit stack: List<Layer>, layer: Layer)
     }
 
     last = stack.size - 1
-    top = policy.merge(base, stack[..last], stack[last], top) catch _ { break }
+    top = budget.merge(base, stack[..last], stack[last], top) catch _ { break }
     stack.truncate(last)
   }
 

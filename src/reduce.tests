@@ -1,9 +1,9 @@
 import ./page { Role }
-import ./sample_pages { random_page, slow_render, strip_page }
+import ./sample_pages { Limit, random_page, slow_render, strip_page }
 import ./sketch
 
 fn names_left(lines: Str) -> List<Text> {
-  reduce_by(:every_step, strip_page(lines)).page.layers.map(layer => layer.name)
+  reduce_within(Limit.unlimited.budget, strip_page(lines)).page.layers.map(layer => layer.name)
 }
 
 const balloon = "paint Balloon lettering; white rect 2 0 4 1;"
@@ -34,9 +34,9 @@ test "a white balloon on bare paper doesn't prevent a merge, since hiding it cha
 
 expect names_left("") == []
 
-test "every pixel stays the same" (seed: u32, view: View, policy: Policy) {
+test "every pixel stays the same" (seed: u32, view: View, limit: Limit) {
   sample = random_page(seed)
-  expect slow_render(reduce_by(policy, sample).page, view) == slow_render(sample, view)
+  expect slow_render(reduce_within(limit.budget, sample).page, view) == slow_render(sample, view)
 }
 
 // Lists each drawing that has gone into these layers, with the role that it has there.
@@ -47,19 +47,20 @@ fn roles_by_name(layers: [Layer]) -> List<(Text, Role)> {
   })
 }
 
-test "every drawing is accounted for, in its order and its role" (seed: u32, policy: Policy) {
+test "every drawing is accounted for, in its order and its role" (seed: u32, limit: Limit) {
   sample = random_page(seed)
-  expect roles_by_name(reduce_by(policy, sample).page.layers) == roles_by_name(sample.layers)
+  expect roles_by_name(reduce_within(limit.budget, sample).page.layers)
+    == roles_by_name(sample.layers)
 }
 
-test "a second run finds nothing more to merge" (seed: u32, policy: Policy) {
-  reduced = reduce_by(policy, random_page(seed))
-  expect reduce_by(policy, reduced.page) == reduced
+test "a second run finds nothing more to merge" (seed: u32, limit: Limit) {
+  reduced = reduce_within(limit.budget, random_page(seed))
+  expect reduce_within(reduced.budget, reduced.page) == reduced
 }
 
 test "the file never gets heavier" (seed: u32) {
   sample = random_page(seed)
-  for reduced in [reduce(sample), reduce_by(:only_lighter, sample)] {
+  for reduced in [reduce(sample), reduce_within(Limit.tight.budget, sample)] {
     expect page_file.encode(reduced.page).size <= page_file.encode(sample).size
   }
 }
@@ -77,12 +78,28 @@ const two_tones = """
 
 test "tones that would be heavier as pixels stay apart, and the rest is merged" {
   reduced = reduce(sketch.parse(two_tones))
-  expect reduced.policy == :only_lighter
   expect reduced.page.layers.map(layer => layer.name) == ["Fine", "Coarse"]
 }
 
 test "a heavy merge is made if later ones pay for it" {
   cover = "paint Top\nwhite rect 0 0 640 320\npaint Bottom\nwhite rect 0 320 640 320"
   reduced = reduce(sketch.parse(two_tones + cover))
-  expect reduced.policy == :every_step and reduced.page.layers.size == 1
+  expect reduced.page.layers.size == 1
+}
+
+test "bytes that are saved higher up pay for a merge below, but never for too much" {
+  small_tone = "tone Small black x./.x\narea rect 0 0 128 64\npaint Dot\nblack rect 1 0 1 1\n"
+  strokes = List.filled_by(4, x => "paint Word lettering\nblack rect {x} 0 1 1\n").join("")
+  start = two_tones + "paint Gap lettering\n" + small_tone
+  expect reduce(sketch.parse(start)).page.layers.map(layer => layer.name)
+    == ["Fine", "Coarse", "Gap", "Small", "Dot"]
+  expect reduce(sketch.parse(start + strokes)).page.layers.map(layer => layer.name)
+    == ["Fine", "Coarse", "Gap", "Small", "Word"]
+}
+
+test "the spare bytes are exactly those that were saved" (seed: u32) {
+  sample = random_page(seed)
+  reduced = reduce_within(Limit.tight.budget, sample)
+  expect reduced.budget.spare_bytes
+    == page_file.encode(sample).size - page_file.encode(reduced.page).size
 }

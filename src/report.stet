@@ -1,26 +1,17 @@
 // Lists the layers that are left, and what prevented each remaining merge.
 import printf
+import ./budget { Budget, Heavier }
 import ./merge { Obstacle }
 import ./page { Base, Content, Layer, View, base_of }
-import ./policy { Heavier, Policy }
 import ./reduce { Reduction }
 import ./ungroup { Confines }
 
 pub data Totals { layers: Int, bytes: Int }
 
-// A group counts as a layer too.
-pub fn count_layers(layers: [Layer]) -> Int {
-  layers.sum(layer => if layer.content is :group(_, inner) { 1 + count_layers(inner) } else { 1 })
-}
-
 pub fn report(before: Totals, after: Totals, reduction: Reduction) -> Text {
   var out = "Before: {describe_totals(before)}\nAfter:  {describe_totals(after)}\n"
-  if reduction.policy == :only_lighter {
-    out.add("Making every merge would give a heavier file, so those that add bytes weren't made.\n")
-  }
-
   if not reduction.page.layers.is_empty() { out.add("\nFrom the top down:\n") }
-  add_stack(edit out, reduction.policy, :paper, reduction.page.layers, "")
+  add_stack(edit out, reduction.budget, :paper, reduction.page.layers, "")
   out
 }
 
@@ -28,7 +19,7 @@ fn describe_totals(totals: Totals) -> Text {
   "{totals.layers.with_noun("layer")}, {totals.bytes.with_noun("byte")}"
 }
 
-fn add_stack(edit out: Text, policy: Policy, base: Base, layers: [Layer], indent: Str) {
+fn add_stack(edit out: Text, budget: Budget, base: Base, layers: [Layer], indent: Str) {
   for at in reverse 0..layers.size {
     layer = layers[at]
     out.add("{indent}{quoted(layer.name)} ({describe_content(layer.content)})\n")
@@ -38,13 +29,13 @@ fn add_stack(edit out: Text, policy: Policy, base: Base, layers: [Layer], indent
     }
 
     if at > 0 {
-      reason = why_apart(policy, base, layers[..at - 1], layers[at - 1], layer)
+      reason = why_apart(budget, base, layers[..at - 1], layers[at - 1], layer)
       out.add("{indent}  apart from {quoted(layers[at - 1].name)}: {reason}\n")
     }
 
     if layer.content is :group(blend, inner) {
-      out.add("{indent}  stays a group: {why_grouped(policy, layer)}\n")
-      add_stack(edit out, policy, base_of(blend), inner, indent + "    ")
+      out.add("{indent}  stays a group: {why_grouped(budget, layer)}\n")
+      add_stack(edit out, budget, base_of(blend), inner, indent + "    ")
     }
   }
 }
@@ -62,11 +53,12 @@ fn describe_content(content: Content) -> Text {
 }
 
 // This tries the merge again, so the reason is about the layers as they were saved.
-fn why_apart(policy: Policy, base: Base, beneath: [Layer], lower: Layer, upper: Layer) -> Text {
-  _ = policy.merge(base, beneath, lower, upper) catch e {
+fn why_apart(budget: Budget, base: Base, beneath: [Layer], lower: Layer, upper: Layer) -> Text {
+  var trial = copy budget
+  _ = trial.merge(base, beneath, lower, upper) catch e {
     return match e {
       Obstacle(obstacle) => describe_obstacle(obstacle, lower, upper)
-      Heavier(growth) => "merging them would add {growth.extra_bytes.with_noun("byte")}"
+      Heavier(growth) => "merging them {describe_growth(growth)}"
     }
   }
 
@@ -88,17 +80,22 @@ fn describe_obstacle(obstacle: Obstacle, lower: Layer, upper: Layer) -> Text {
   }
 }
 
-fn why_grouped(policy: Policy, group: Layer) -> Text {
-  _ = policy.ungroup(group) catch e {
+fn why_grouped(budget: Budget, group: Layer) -> Text {
+  var trial = copy budget
+  _ = trial.ungroup(group) catch e {
     return match e {
       Confines(leak) => {
         "without it, an inversion would get out at {leak.point} {describe_view(leak.view)}"
       }
-      Heavier(growth) => "ungrouping it would add {growth.extra_bytes.with_noun("byte")}"
+      Heavier(growth) => "ungrouping it {describe_growth(growth)}"
     }
   }
 
   panic("a reduced page has no group left to dissolve")
+}
+
+fn describe_growth(growth: Heavier) -> Text {
+  "would add {growth.extra_bytes.with_noun("byte")}, and make the file heavier than it was"
 }
 
 table describe_view(view: View) -> Str {

@@ -1,13 +1,13 @@
 import ./page { Page }
-import ./reduce { reduce_by }
-import ./sample_pages { random_page, strip_page }
+import ./reduce { reduce_within }
+import ./sample_pages { Limit, random_page, strip_page }
 import ./sketch
 
-fn report_on(sample: Page, policy: Policy = :every_step) -> Text {
+fn report_on(sample: Page, limit: Limit = :unlimited) -> Text {
   report(
     Totals { layers: 1200, bytes: 9 },
     Totals { layers: 1, bytes: 1 },
-    reduce_by(policy, sample),
+    reduce_within(limit.budget, sample),
   )
 }
 
@@ -65,15 +65,15 @@ test "a step that was too heavy says by how much" {
     end
     """)
 
-  text = report_on(sample, :only_lighter)
-  expect text.contains("those that add bytes weren't made")
+  text = report_on(sample, :tight)
+  expect text.contains(" bytes, and make the file heavier than it was")
   expect text.contains("stays a group: ungrouping it would add ")
   expect text.contains(`apart from "Fine": merging them would add `)
 }
 
 test "an inversion that leaves a kept group is named" {
   stack = strip_page("paint Line; black rect 0 0 1 1; invert Flash; area rect 0 0 2 1").layers
-  expect why_apart(:only_lighter, :outer_layers, [], stack[0], stack[1])
+  expect why_apart(Limit.tight.budget, :outer_layers, [], stack[0], stack[1])
     == `"Flash" inverts what's beneath their group at (1, 0)`
 }
 
@@ -85,8 +85,8 @@ fn count_neighbors(layers: [Layer]) -> Int {
   max(layers.size - 1, 0) + inside
 }
 
-test "every remaining pair has a reason" (seed: u32, policy: Policy) {
+test "every remaining pair has a reason" (seed: u32, limit: Limit) {
   sample = random_page(seed)
-  left = reduce_by(policy, sample).page.layers
-  expect report_on(sample, policy).count("apart from") == count_neighbors(left)
+  left = reduce_within(limit.budget, sample).page.layers
+  expect report_on(sample, limit).count("apart from") == count_neighbors(left)
 }

@@ -1,6 +1,7 @@
 // Random pages, and a slow renderer to judge them by, which follows FORMAT.md.
 import random { Rng }
 import ./bitmap { Bitmap, Point }
+import ./budget { Budget }
 import ./page { Blend, Ink, Layer, Marks, Page, Paint, Role, Tone, View }
 import ./pattern { Pattern }
 import ./samples { contains }
@@ -105,3 +106,8 @@ pub fn slow_render(page: Page, view: View) -> List<Bool> {
 
 // Makes a page that's 8 pixels wide and 1 high from a sketch, with `;` between its lines.
 pub fn strip_page(lines: Str) -> Page { sketch.parse("page 8 1\n" + lines.replace(";", "\n")) }
+
+pub table Limit | budget: Budget {
+  unlimited     | Budget { spare_bytes: none }
+  tight         | Budget { spare_bytes: 0 }
+}
