@@ -18,6 +18,31 @@ expect_text() {
   grep -qF -- "$2" "$1" || { echo "expected '$2' in $1, but got: $(cat "$1")"; exit 1; }
 }
 
+expect_exit 0 "$PROGRAM" pack "$(dirname "$0")/../examples/moon.sketch" moon.mlp
+expect_exit 0 "$PROGRAM" reduce moon.mlp light.mlp
+expect_text out 'Before: 24 layers'
+expect_text out 'After:  7 layers'
+for view in everything artwork lettering; do
+  "$PROGRAM" render moon.mlp before.png --show $view
+  "$PROGRAM" render light.mlp after.png --show $view
+  cmp before.png after.png
+done
+
+# The input isn't replaced, whatever name the output has for it.
+cp moon.mlp kept.mlp
+ln -s moon.mlp link.mlp
+ln moon.mlp hard.mlp
+for output in moon.mlp link.mlp hard.mlp; do
+  expect_exit 2 "$PROGRAM" reduce moon.mlp $output
+  expect_text err 'would replace the input'
+done
+cmp moon.mlp kept.mlp
+
+head -c 5000 moon.mlp > cut.mlp
+expect_exit 1 "$PROGRAM" reduce cut.mlp never.mlp
+expect_text err 'damaged or cut short'
+[ ! -e never.mlp ]
+
 printf 'Hello' > notes
 expect_exit 1 "$PROGRAM" render notes out.png
 expect_text err "isn't an .mlp page"
