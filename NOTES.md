@@ -10,6 +10,9 @@
   long as the bytes saved so far pay for them, and the report names the rest.
 - **May artwork be copied into lettering?** The spec only forbids the other direction. Taken as no,
   since a later edition replaces the lettering: it also has to look the same by itself.
+- **May paint become an inversion?** Lines next to an inversion could sometimes be redrawn as
+  inversions of what's under them, with the same picture. Taken as no, since they'd turn white over
+  a later edition's lettering. Only the other direction is done.
 
 ## Rules that must always hold
 1. With all lettering shown, the page has exactly the pixels that it had.
@@ -18,3 +21,14 @@
 4. Neighbors are left apart only if something prevents their merge, and the report says what.
 5. The file that's written is never heavier than the one that was read.
 6. The artist's file is never changed, and a damaged one is refused, not half read.
+
+## Other rules
+- Only neighbors merge, two at a time. Layers are never reordered, even if they don't overlap.
+- A merged layer takes the lowest one's name, and the file keeps the others' names with it. A
+  dissolved group's name is dropped.
+- Merging applies masks and turns a tone into pixels, unless the other layer is blank or has the same
+  tone. What was masked out, or covered by a layer of the same kind, is gone from the new file.
+- An inversion that merges with paint becomes the pixels that it gave, so it won't invert lettering
+  that's moved there later.
+- A blank lettering layer is kept, and still separates the artwork on either side.
+- An existing output file is replaced. If nothing can be merged, the page is saved all the same.
