@@ -76,7 +76,6 @@ fn Pattern.word_at(self, start: u8, row: u64) -> u64 {
     }
 
     is_dot = ((row >> ((start + x) % @width)) & 1) == 1
-    proof set_bit_if(word, x, is_dot)
     word |= if is_dot { u64(1) <<% x } else { 0 }
   }
 

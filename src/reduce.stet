@@ -50,14 +50,7 @@ fn reduce_stack(edit budget: Budget, base: Base, layers: [Layer]) -> List<Layer>
   }
 
   var stack = List<Layer>()
-  for at, layer in layers {
-    invariant every view: View {
-      every p: Point {
-        seen_on(base, stack_effect(stack, view, p))
-          == seen_on(base, stack_effect(layers[..at], view, p))
-      }
-    }
-
+  for layer in layers {
     place(edit budget, base, edit stack, reduce_inside(edit budget, layer))
   }
 

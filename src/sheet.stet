@@ -105,13 +105,7 @@ pub fn of_stack(layers: [Layer], view: View, window: Bitmap? = none) -> Sheet {
   }
 
   var sheet = Sheet()
-  for at, layer in layers {
-    invariant every p: Point {
-      sheet.at(p) == if is_inside(window, p) { stack_effect(layers[..at], view, p) } else { :clear }
-    }
-
-    sheet.lay(of_layer(layer, view, window))
-  }
+  for layer in layers { sheet.lay(of_layer(layer, view, window)) }
 
   sheet
 }

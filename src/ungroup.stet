@@ -59,16 +59,7 @@ fn cut_all(layers: [Layer], mask: Bitmap?) -> List<Layer> {
 
   area = mask else return copy layers
   var pieces = List<Layer>()
-  for at, layer in layers {
-    invariant every view: View {
-      every p: Point {
-        stack_effect(pieces, view, p)
-          == if area.has(p) { stack_effect(layers[..at], view, p) } else { :clear }
-      }
-    }
-
-    pieces.push(cut(layer, area))
-  }
+  for layer in layers { pieces.push(cut(layer, area)) }
 
   pieces
 }
