@@ -77,6 +77,8 @@ test "pack makes a page from a sketch, or says what's wrong with it" with scenar
     write_file("sketch", text)
     expect run_command("pack sketch out") == CommandResult {}
     expect read_file_bytes("out") == page_file.encode(sketch.parse(text))
+    expect run_command("pack sketch sketch")
+      == refusal(2, "sketch: the output would replace the input")
     expect run_command("pack notes out")
       == refusal(1, "notes:1: expected `page WIDTH HEIGHT`, each from 1 to 65535")
     expect run_command("pack in.mlp out") == refusal(1, "in.mlp: this isn't UTF-8 text")
