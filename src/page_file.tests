@@ -1,4 +1,5 @@
-import ./sample_pages { random_page }
+import ./loose_files { loosely_encoded }
+import ./sample_pages { Spread, random_page }
 
 // Puts the magic before a body, and the right checksum after it.
 fn sealed(body: [u8]) -> List<u8> {
@@ -20,9 +21,32 @@ fn one_tile(row: u8, height: Int) -> List<u8> {
   bytes
 }
 
-test "a page reads back as it was written" (seed: u32) {
-  sample = random_page(seed)
+test "a page reads back as it was written" (seed: u32, spread: Spread) {
+  sample = spread.page(seed)
   expect decode(encode(sample)) == sample
+}
+
+test "another program's file is read, and isn't heavier once it's written again" (
+  seed: u32,
+  spread: Spread,
+) {
+  sample = spread.page(seed)
+  bytes = loosely_encoded(sample, seed)
+  expect decode(bytes) == sample
+  expect encode(sample).size <= bytes.size
+}
+
+test "a layer may have so many tiles that a repeat's code takes two bytes" (seed: u32) {
+  var area = Bitmap()
+  for column in 0..140 {
+    area.add_span(u16(column % 64), u16(column * 64), u16(column * 64 + 1 + column / 64))
+  }
+
+  layer = Layer { name: "", mask: area, content: :drawing(:artwork, :invert(area)) }
+  sample = Page { width: 9000, height: 64, layers: [layer] }
+  bytes = loosely_encoded(sample, seed)
+  expect decode(bytes) == sample and decode(encode(sample)) == sample
+  expect encode(sample).size <= bytes.size
 }
 
 test "the bytes are those of FORMAT.md" {

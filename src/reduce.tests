@@ -1,5 +1,5 @@
 import ./page { Role }
-import ./sample_pages { Limit, random_page, slow_render, strip_page }
+import ./sample_pages { Limit, Spread, broad_page, random_page, slow_render, strip_page }
 import ./sketch
 
 fn names_left(lines: Str) -> List<Text> {
@@ -58,11 +58,20 @@ test "a second run finds nothing more to merge" (seed: u32, limit: Limit) {
   expect reduce_within(reduced.budget, reduced.page) == reduced
 }
 
-test "the file never gets heavier" (seed: u32) {
-  sample = random_page(seed)
+test "the file never gets heavier" (seed: u32, spread: Spread) {
+  sample = spread.page(seed)
   for reduced in [reduce(sample), reduce_within(Limit.tight.budget, sample)] {
     expect page_file.encode(reduced.page).size <= page_file.encode(sample).size
   }
+}
+
+test "many broad pages would be heavier with every merge, so the tests of weight have work to do" {
+  heavier = List.filled_by(20, seed => broad_page(u32(seed))).count(sample => {
+    fullest = reduce_within(Limit.unlimited.budget, sample).page
+    page_file.encode(fullest).size > page_file.encode(sample).size
+  })
+
+  expect heavier >= 5
 }
 
 const two_tones = """
@@ -97,8 +106,8 @@ test "bytes that are saved higher up pay for a merge below, but never for too mu
     == ["Fine", "Coarse", "Gap", "Small", "Word"]
 }
 
-test "the spare bytes are exactly those that were saved" (seed: u32) {
-  sample = random_page(seed)
+test "the spare bytes are exactly those that were saved" (seed: u32, spread: Spread) {
+  sample = spread.page(seed)
   reduced = reduce_within(Limit.tight.budget, sample)
   expect reduced.budget.spare_bytes
     == page_file.encode(sample).size - page_file.encode(reduced.page).size

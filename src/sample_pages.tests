@@ -5,6 +5,7 @@ import ./budget { Budget }
 import ./page { Blend, Ink, Layer, Marks, Page, Paint, Role, Tone, View }
 import ./pattern { Pattern }
 import ./samples { contains }
+import ./shape { Corner, Shape }
 import ./sketch
 
 // Layers only touch these pixels, so they often overlap. They lie in four tiles.
@@ -57,6 +58,70 @@ fn random_layers(edit rng: Rng, prefix: Str, depth: Int) -> List<Layer> {
 pub fn random_page(seed: u32) -> Page {
   var rng = random.new(seed)
   Page { width: 70, height: 66, layers: random_layers(edit rng, "", 3) }
+}
+
+const broad_width = 260
+const broad_height = 130
+
+// Often the whole page, since solid tiles weigh next to nothing until a merge turns them into dots.
+fn broad_area(edit rng: Rng) -> Bitmap {
+  corner = Corner { x: rng.between(-60, 150), y: rng.between(-60, 70) }
+  (width, height) = (u16(rng.between(1, broad_width)), u16(rng.between(1, broad_height)))
+  shape: Shape = match rng.below(10) {
+    0 => :oval(corner, width, height)
+    1 => :rect(corner, width, height)
+    else => :rect(Corner { x: 0, y: 0 }, broad_width, broad_height)
+  }
+
+  shape.pixels(broad_width, broad_height)
+}
+
+fn broad_marks(edit rng: Rng) -> Marks {
+  area = broad_area(edit rng)
+  match rng.below(6) {
+    0 => :paint(Paint { opaque: area, black: broad_area(edit rng).intersection(area) })
+    1 => :invert(area)
+    else => {
+      width = rng.between(3, 7)
+      rows = List.filled_by(rng.between(1, 5), _ => u64(rng.below(1 << width)))
+      :tone(Tone { ink: :black, pattern: Pattern { width, rows } }, area)
+    }
+  }
+}
+
+fn broad_layers(edit rng: Rng, prefix: Str, depth: Int) -> List<Layer> {
+  List.filled_by(rng.between(2, 4), index => {
+    name = "{prefix}{index}"
+    is_group = depth > 0 and rng.chance(0.25)
+    mask = if rng.chance(if is_group { 0.7 } else { 0.1 }) {
+      some(broad_area(edit rng))
+    } else {
+      none
+    }
+
+    if is_group {
+      blend: Blend = if rng.chance(0.4) { :isolated } else { :pass_through }
+      Layer { name, mask, content: :group(blend, broad_layers(edit rng, "{name}.", depth - 1)) }
+    } else {
+      role: Role = if rng.chance(0.25) { :lettering } else { :artwork }
+      Layer { name, mask, content: :drawing(role, broad_marks(edit rng)) }
+    }
+  })
+}
+
+// Its layers cover many tiles, and are mostly tones, so that merging them often adds bytes.
+pub fn broad_page(seed: u32) -> Page {
+  var rng = random.new(seed)
+  Page { width: broad_width, height: broad_height, layers: broad_layers(edit rng, "", 2) }
+}
+
+pub type Spread = busy | broad
+
+pub fn Spread.page(self, seed: u32) -> Page {
+  match self {
+    :busy => random_page(seed)
+    :broad => broad_page(seed)
+  }
 }
 
 pub type Pixel = clear | black | white
