@@ -7,7 +7,8 @@
 - **What if merging makes the file heavier?** The spec asks both for every merge and for a lighter
   file, but a dot pattern can take far more bytes once it's turned into pixels. The lighter file
   wins: if making every merge would give a heavier file, merges are made from the bottom up for as
-  long as the bytes saved so far pay for them, and the report names the rest.
+  long as the bytes saved so far pay for them, and the report names the rest. The limit is the size of
+  the file that was read, so bytes that another program wasted count as saved.
 - **May artwork be copied into lettering?** The spec only forbids the other direction. Taken as no,
   since a later edition replaces the lettering: it also has to look the same by itself.
 - **May paint become an inversion?** Lines next to an inversion could sometimes be redrawn as

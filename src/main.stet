@@ -59,7 +59,7 @@ fn save(input: cli.File, output: cli.File, bytes: [u8]) {
 fn reduce_file(input: cli.File, output: cli.File) {
   bytes = read(input)
   original = decode(input, bytes)
-  reduction = reduce(original)
+  reduction = reduce(original, bytes.size)
   lighter = page_file.encode(reduction.page)
 
   // The proofs end at the reduced page, so this checks that the file really holds it.

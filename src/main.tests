@@ -2,7 +2,8 @@
 import server/scenarios {
   CommandResult, check_all_or_nothing, check_concurrent, read_file_bytes, run_command, write_file,
 }
-import ./sample_pages { random_page, slow_render, strip_page }
+import ./loose_files { loosely_encoded }
+import ./sample_pages { Spread, random_page, slow_render, strip_page }
 
 fn with_page(sample: Page, scene: fn()) {
   bytes = page_file.encode(sample)
@@ -39,6 +40,39 @@ test "the saved page looks like the original" (seed: u32) with scenarios {
     expect run_command("reduce in.mlp out.mlp").exit_code == 0
     saved = page_file.decode(read_file_bytes("out.mlp") else panic("nothing was saved"))
     for view in View.all { expect slow_render(saved, view) == slow_render(sample, view) }
+  })
+}
+
+test "the saved file is no heavier than the one that was read, whoever wrote that" (
+  seed: u32,
+  spread: Spread,
+) with scenarios {
+  bytes = loosely_encoded(spread.page(seed), seed)
+  scenarios.run(main, autostart: false, files: [("in.mlp", bytes)], () => {
+    printed = run_command("reduce in.mlp out.mlp").stdout.lines().map(line => "{line}")
+    saved = read_file_bytes("out.mlp") else panic("nothing was saved")
+    expect saved.size <= bytes.size
+    expect printed[0].ends_with(", {bytes.size.with_commas()} bytes")
+    expect printed[1].ends_with(", {saved.size.with_commas()} bytes")
+  })
+}
+
+test "bytes that another program wasted pay for a merge" with scenarios {
+  tones = sketch.parse("""
+    page 128 128
+    tone Across black x./..
+      area rect 0 0 128 128
+    tone Down black ../.x
+      area rect 0 0 128 128
+    """)
+
+  tight = page_file.encode(tones)
+  loose = List.filled_by(9, seed => loosely_encoded(tones, u32(seed))).max_by(file => file.size)
+    else panic("there are files")
+
+  scenarios.run(main, autostart: false, files: [("tight", tight), ("loose", loose)], () => {
+    expect run_command("reduce tight out").stdout.contains("make the file heavier than it was")
+    expect run_command("reduce loose out").stdout.contains("After:  1 layer")
   })
 }
 

@@ -7,9 +7,12 @@ import ./page_file
 
 pub data Reduction { page: Page, budget: Budget }
 
+// `max_bytes` is the size of the file that the page came from. Another program may have written
+// that less tightly than this one would, and the difference can pay for merges.
+//
 // A step that adds bytes is often paid for by those that it leads to, so this first takes every
 // step, and only counts the bytes of each if the file as a whole got heavier.
-pub fn reduce(page: Page) -> Reduction {
+pub fn reduce(page: Page, max_bytes: Size) -> Reduction {
   // Every pixel stays the same: with all lettering shown, with it hidden, and with only it shown.
   claim every view: View {
     every p: Point { is_black(result.page, view, p) == is_black(page, view, p) }
@@ -18,8 +21,11 @@ pub fn reduce(page: Page) -> Reduction {
   claim result.page.width == page.width and result.page.height == page.height
 
   fullest = reduce_within(Budget { spare_bytes: none }, page)
-  if page_file.encode(fullest.page).size <= page_file.encode(page).size { return fullest }
-  reduce_within(Budget { spare_bytes: 0 }, page)
+  if page_file.encode(fullest.page).size <= max_bytes { return fullest }
+  spare_bytes = Size.of(max_bytes - page_file.encode(page).size)
+    else panic("no file holds a page in fewer bytes than `encode` takes")
+
+  reduce_within(Budget { spare_bytes }, page)
 }
 
 pub fn reduce_within(take budget: Budget, page: Page) -> Reduction {

@@ -6,11 +6,14 @@ fn names_left(lines: Str) -> List<Text> {
   reduce_within(Limit.unlimited.budget, strip_page(lines)).page.layers.map(layer => layer.name)
 }
 
+// Reduces a page from a file that this program wrote.
+fn reduce_own(sample: Page) -> Reduction { reduce(sample, page_file.encode(sample).size) }
+
 const balloon = "paint Balloon lettering; white rect 2 0 4 1;"
 const face = "paint Face; black rect 3 0 2 1;"
 
 test "drawing behind a balloon is kept" {
-  reduced = reduce(strip_page("paint Paper; {face} {balloon}")).page
+  reduced = reduce_own(strip_page("paint Paper; {face} {balloon}")).page
   expect reduced.layers.size == 2
   expect reduced.layers[0].content == strip_page(face).layers[0].content
 }
@@ -60,7 +63,7 @@ test "a second run finds nothing more to merge" (seed: u32, limit: Limit) {
 
 test "the file never gets heavier" (seed: u32, spread: Spread) {
   sample = spread.page(seed)
-  for reduced in [reduce(sample), reduce_within(Limit.tight.budget, sample)] {
+  for reduced in [reduce_own(sample), reduce_within(Limit.tight.budget, sample)] {
     expect page_file.encode(reduced.page).size <= page_file.encode(sample).size
   }
 }
@@ -86,13 +89,20 @@ const two_tones = """
   """
 
 test "tones that would be heavier as pixels stay apart, and the rest is merged" {
-  reduced = reduce(sketch.parse(two_tones))
+  reduced = reduce_own(sketch.parse(two_tones))
   expect reduced.page.layers.map(layer => layer.name) == ["Fine", "Coarse"]
+}
+
+test "a heavy merge is made if the file that was read has room for it, to the byte" {
+  sample = sketch.parse(two_tones)
+  merged_size = page_file.encode(reduce_within(Limit.unlimited.budget, sample).page).size
+  expect reduce(sample, merged_size).page.layers.size == 1
+  expect reduce(sample, merged_size - 1).page.layers.size > 1
 }
 
 test "a heavy merge is made if later ones pay for it" {
   cover = "paint Top\nwhite rect 0 0 640 320\npaint Bottom\nwhite rect 0 320 640 320"
-  reduced = reduce(sketch.parse(two_tones + cover))
+  reduced = reduce_own(sketch.parse(two_tones + cover))
   expect reduced.page.layers.size == 1
 }
 
@@ -100,9 +110,9 @@ test "bytes that are saved higher up pay for a merge below, but never for too mu
   small_tone = "tone Small black x./.x\narea rect 0 0 128 64\npaint Dot\nblack rect 1 0 1 1\n"
   strokes = List.filled_by(4, x => "paint Word lettering\nblack rect {x} 0 1 1\n").join("")
   start = two_tones + "paint Gap lettering\n" + small_tone
-  expect reduce(sketch.parse(start)).page.layers.map(layer => layer.name)
+  expect reduce_own(sketch.parse(start)).page.layers.map(layer => layer.name)
     == ["Fine", "Coarse", "Gap", "Small", "Dot"]
-  expect reduce(sketch.parse(start + strokes)).page.layers.map(layer => layer.name)
+  expect reduce_own(sketch.parse(start + strokes)).page.layers.map(layer => layer.name)
     == ["Fine", "Coarse", "Gap", "Small", "Word"]
 }
 
