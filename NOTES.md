@@ -31,5 +31,8 @@
   tone. What was masked out, or covered by a layer of the same kind, is gone from the new file.
 - An inversion that merges with paint becomes the pixels that it gave, so it won't invert lettering
   that's moved there later.
+- When an isolated group is dissolved, its inversions lose the parts that had no paint beneath them in
+  the group, except where such a part cancels an inversion that would get out. No other part is cut,
+  and no inversion is added, to get rid of a group.
 - A blank lettering layer is kept, and still separates the artwork on either side.
 - An existing output file is replaced. If nothing can be merged, the page is saved all the same.

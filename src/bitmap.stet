@@ -44,6 +44,7 @@ pub fn Bitmap.is_empty(self) -> Bool {
 
 // Returns the first pixel of the first tile, for a message to point at.
 pub fn Bitmap.sample(self) -> Point? {
+  claim if result is some(p) { @has(p) }
   claim if result is none {
     every p: Point { not @has(p) }
   }

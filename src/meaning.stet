@@ -19,6 +19,8 @@ pub spec fn Effect.then(self, upper: Effect) -> Effect {
   }
 }
 
+pub spec fn Effect.is_opaque(self) -> Bool { self is :black | :white }
+
 // An inversion that finds nothing beneath it in an isolated group does nothing.
 pub spec fn Effect.isolated(self) -> Effect {
   if self == :invert { :clear } else { self }

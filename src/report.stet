@@ -2,7 +2,7 @@
 import printf
 import ./budget { Budget, Heavier }
 import ./merge { Obstacle }
-import ./page { Base, Content, Layer, View, base_of }
+import ./page { Base, Content, Layer, Role, base_of }
 import ./reduce { Reduction }
 import ./ungroup { Confines }
 
@@ -85,7 +85,7 @@ fn why_grouped(budget: Budget, group: Layer) -> Text {
   _ = trial.ungroup(group) catch e {
     return match e {
       Confines(leak) => {
-        "without it, an inversion would get out at {leak.point} {describe_view(leak.view)}"
+        "without it, an inversion would get out at {leak.point} {describe_shown(leak.role)}"
       }
       Heavier(growth) => "ungrouping it {describe_growth(growth)}"
     }
@@ -98,8 +98,7 @@ fn describe_growth(growth: Heavier) -> Text {
   "would add {growth.extra_bytes.with_noun("byte")}, and make the file heavier than it was"
 }
 
-table describe_view(view: View) -> Str {
-  :everything => "with the lettering shown"
-  :artwork    => "with the lettering hidden"
-  :lettering  => "with only the lettering shown"
+table describe_shown(role: Role) -> Str {
+  :artwork   => "with the lettering hidden"
+  :lettering => "with only the lettering shown"
 }

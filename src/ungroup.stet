@@ -1,11 +1,13 @@
 // Replaces a group by its layers, so that they can merge with the group's neighbors.
-import ./bitmap { Bitmap, Point }
-import ./meaning { is_inside, layer_effect, marks_effect, stack_effect }
-import ./page { Layer, Marks, Paint, View }
-import ./sheet { Sheet, clipped }
+part proofs/ungroup
 
-// Without its group, an inversion would reach further at this point, in this view.
-pub data Confines { view: View, point: Point }
+import ./bitmap { Bitmap, Point }
+import ./meaning { Effect, is_inside, layer_effect, marks_effect, stack_effect }
+import ./page { Layer, Marks, Paint, Role, View, view_of }
+import ./sheet { clipped }
+
+// Without its group, an inversion would reach further at this point, with just this role shown.
+pub data Confines { role: Role, point: Point }
 
 pub fn ungroup(group: Layer) -> List<Layer> fails Confines {
   require group.content is :group(_, _)
@@ -17,36 +19,101 @@ pub fn ungroup(group: Layer) -> List<Layer> fails Confines {
     }
   }
 
+  // Only an isolated group stays, and only if an inversion would get out at the point and in the
+  // view that are named: both as its layers are, and with the idle inversions cut away.
+  claim if fails Confines { role, point } {
+    group.content is :group(:isolated, inner)
+      and is_inside(group.mask, point)
+      and stack_effect(inner, view_of(role), point) == :invert
+      and trimmed_effect(inner, false, view_of(role), point) == :invert
+  }
+
   :group(blend, layers) = group.content else panic("only a group is ungrouped")
   if blend == :pass_through { return cut_all(layers, group.mask) }
 
-  freed = cut_all(without_idle_inversions(layers), group.mask)
-  expect_same(group, freed, :everything)
-  expect_same(group, freed, :artwork)
-  expect_same(group, freed, :lettering)
-  freed
+  // Two inversions cancel, so cutting an idle one can let another out. There it's left whole.
+  trimmed = without_idle_inversions(layers, Bitmap())
+  var spared = let_out_by_trimming(layers, trimmed, :artwork, group.mask)
+  spared.add(let_out_by_trimming(layers, trimmed, :lettering, group.mask))
+  prove every p: Point { trims_safely(layers, p) } by { stack_trims_safely(layers, p) }
+
+  cut_all(
+    if spared.is_empty() { trimmed } else { without_idle_inversions(layers, spared) },
+    group.mask,
+  )
 }
 
-fn expect_same(group: Layer, freed: [Layer], view: View) fails Confines {
-  claim if succeeds {
-    every p: Point { stack_effect(freed, view, p) == layer_effect(group, view, p) }
+// Fails if the layers let an inversion out there before they were trimmed too.
+fn let_out_by_trimming(layers: [Layer], trimmed: [Layer], role: Role, mask: Bitmap?) -> Bitmap {
+  leak = escaping(trimmed, role, mask)
+  if escaping(layers, role, leak).sample() is some(point) { fail Confines { role, point } }
+  leak
+}
+
+// Returns the pixels where these layers would invert what's beneath them, with one role shown.
+fn escaping(layers: [Layer], role: Role, window: Bitmap?) -> Bitmap {
+  claim every p: Point {
+    result.has(p) == (is_inside(window, p) and stack_effect(layers, view_of(role), p) == :invert)
   }
 
-  changed = sheet.of_stack(freed, view).mismatch(sheet.of_layer(group, view))
-  if changed.sample() is some(point) { fail Confines { view, point } }
+  drawn = sheet.of_stack(layers, view_of(role), window)
+  var escaped = copy drawn.inverted
+  escaped.remove(drawn.paint.opaque)
+  escaped
 }
 
 // In an isolated group, an inversion does nothing where no layer beneath it is opaque. Cutting that
-// part away keeps it from reaching the page once the group is gone.
-fn without_idle_inversions(layers: [Layer]) -> List<Layer> {
-  var trimmed = List<Layer>(), beneath = Sheet()
-  for layer in layers {
-    is_inversion = layer.content is :drawing(_, :invert(_))
-    trimmed.push(if is_inversion { cut(layer, beneath.paint.opaque) } else { layer })
-    beneath.lay(sheet.of_layer(layer, :everything))
+// part away keeps it from reaching the page once the group is gone. Nothing is cut in `spared`.
+fn without_idle_inversions(layers: [Layer], spared: Bitmap) -> List<Layer> {
+  claim every view: View {
+    every p: Point {
+      stack_effect(result, view, p) == trimmed_effect(layers, spared.has(p), view, p)
+    }
+  }
+
+  var trimmed = List<Layer>(), kept = copy spared
+  for at, layer in layers {
+    invariant every p: Point {
+      kept.has(p) == (spared.has(p) or stack_effect(layers[..at], :everything, p).is_opaque())
+    }
+
+    invariant every view: View {
+      every p: Point {
+        stack_effect(trimmed, view, p) == trimmed_effect(layers[..at], spared.has(p), view, p)
+      }
+    }
+
+    trimmed.push(match layer.content {
+      :drawing(_, :invert(_)) => cut(layer, kept)
+      :group(:pass_through, inner) => {
+        Layer { ..layer, content: :group(:pass_through, without_idle_inversions(inner, kept)) }
+      }
+      else => layer
+    })
+
+    kept.add(sheet.of_layer(layer, :everything).paint.opaque)
   }
 
   trimmed
+}
+
+// What a stack does without the inversions that have no paint beneath them, unless those are
+// spared.
+spec fn trimmed_effect(layers: [Layer], is_spared: Bool, view: View, p: Point) -> Effect {
+  if layers.size == 0 { return :clear }
+  top = layers.size - 1
+  is_kept = is_spared or stack_effect(layers[..top], :everything, p).is_opaque()
+  trimmed_effect(layers[..top], is_spared, view, p)
+    .then(trimmed_layer_effect(layers[top], is_kept, view, p))
+}
+
+spec fn trimmed_layer_effect(layer: Layer, is_kept: Bool, view: View, p: Point) -> Effect {
+  match layer.content {
+    :drawing(_, :invert(_)) if not is_kept => :clear
+    :group(:pass_through, inner) if is_inside(layer.mask, p) =>
+      trimmed_effect(inner, is_kept, view, p)
+    else => layer_effect(layer, view, p)
+  }
 }
 
 fn cut_all(layers: [Layer], mask: Bitmap?) -> List<Layer> {

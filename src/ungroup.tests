@@ -1,4 +1,6 @@
+import ./page { Blend }
 import ./sample_pages { Pixel, busy_points, composed, random_page, strip_page }
+import ./samples { contains }
 
 fn ungrouped(lines: Str) -> List<Layer> { ungroup(strip_page(lines).layers[0]) }
 
@@ -18,21 +20,86 @@ test "an isolated inversion is cut to what it inverted" {
 test "a group stays if it's all that keeps an inversion in" {
   expect ungrouped(
     "group g isolated; paint Word lettering; black rect 3 0 1 1; {flash} end"
-  ) fails Confines { view: :artwork, point: Point { x: 3, y: 0 } }
+  ) fails Confines { role: :artwork, point: Point { x: 3, y: 0 } }
 }
 
 test "an empty group leaves nothing" { expect ungrouped("group g isolated; end").is_empty() }
 
-test "the layers do what their group did, over any pixel" (seed: u32, view: View, beneath: Pixel) {
-  for group in random_page(seed).layers {
-    :group(blend, _) = group.content else continue
-    freed = ungroup(group) catch _ {
-      expect blend == :isolated
-      continue
-    }
+test "an idle inversion is kept where it cancels one that would get out" {
+  layers = "{flash} paint Word lettering; black rect 3 0 1 1; {flash}"
+  dot = "invert Flash; area rect 3 0 1 1;"
+  expect ungrouped("group g isolated; {layers} end")
+    == strip_page("{dot} paint Word lettering; black rect 3 0 1 1; {dot}").layers
+}
 
-    for p in busy_points() {
-      expect composed(freed, view, p, beneath) == composed([group], view, p, beneath)
+test "an idle inversion is cut inside a pass-through group too" {
+  line = "paint Line; black rect 1 0 2 1;"
+  expect ungrouped("group g isolated; {line} group inner; {flash} end; end")
+    == strip_page("{line} group inner; invert Flash; area rect 1 0 2 1; end").layers
+}
+
+// Lists the layers that reach a point, with each pass-through group replaced by its own.
+fn layers_at(layers: [Layer], p: Point) -> List<Layer> {
+  layers.flat_map(layer => {
+    if layer.mask is some(mask) and not contains(mask, p) { return [] }
+    if layer.content is :group(:pass_through, inner) { layers_at(inner, p) } else { [layer] }
+  })
+}
+
+fn gets_out(layers: [Layer], view: View, p: Point) -> Bool {
+  composed(layers, view, p, :clear) == :clear and composed(layers, view, p, :white) == :black
+}
+
+// An inversion gets out here, and still does if those beneath the lowest paint are left out.
+fn needs_its_group(group: Layer, view: View, p: Point) -> Bool {
+  :group(:isolated, inner) = group.content else return false
+  layers = layers_at([Layer { ..group, content: :group(:pass_through, inner) }], p)
+  lowest_paint = layers.find_where(layer => composed([layer], :everything, p, :clear) != :clear)
+    else return false
+
+  gets_out(layers, view, p) and gets_out(layers[lowest_paint..], view, p)
+}
+
+fn expect_right_ungrouping(group: Layer, points: [Point]) {
+  freed = ungroup(group) catch leak {
+    expect needs_its_group(group, view_of(leak.role), leak.point)
+    return
+  }
+
+  for p in points {
+    for view in View.all {
+      expect not needs_its_group(group, view, p)
+      for beneath in Pixel.all {
+        expect composed(freed, view, p, beneath) == composed([group], view, p, beneath)
+      }
     }
+  }
+}
+
+test "the layers do what their group did, or it's needed at the point that's named" (
+  seed: u32,
+  blend: Blend,
+) {
+  layers = random_page(seed).layers
+  expect_right_ungrouping(Layer { name: "", content: :group(blend, layers) }, busy_points())
+  for layer in layers {
+    if layer.role() is none { expect_right_ungrouping(layer, busy_points()) }
+  }
+}
+
+const dots: List<Text> = [
+  "paint a; black rect 0 0 1 1;",
+  "paint a lettering; white rect 0 0 1 1;",
+  "invert a; area rect 0 0 1 1;",
+  "invert a lettering; area rect 0 0 1 1;",
+]
+
+test "the same holds for every isolated stack of five layers on one pixel" {
+  choices = strip_page(dots.join("")).layers
+  for stack in 0..4.pow(5) {
+    layers = List.filled_by(5, at => choices[stack / 4.pow(at) % 4])
+    expect_right_ungrouping(Layer { name: "", content: :group(:isolated, layers) }, [
+      Point { x: 0, y: 0 },
+    ])
   }
 }
