@@ -34,5 +34,7 @@
 - When an isolated group is dissolved, its inversions lose the parts that had no paint beneath them in
   the group, except where such a part cancels an inversion that would get out. No other part is cut,
   and no inversion is added, to get rid of a group.
+- A merge is judged by the two layers, those beneath them and the masks of the groups around them. So
+  what prevents it may be at a pixel that a higher layer covers, but never at one that's masked out.
 - A blank lettering layer is kept, and still separates the artwork on either side.
 - An existing output file is replaced. If nothing can be merged, the page is saved all the same.

@@ -1,6 +1,7 @@
 // Refuses a step that keeps the picture, but would make the file heavier than it was.
+import ./frame { Frame }
 import ./merge { merge }
-import ./page { Base, Layer }
+import ./page { Layer }
 import ./page_file { size_of }
 import ./ungroup { ungroup }
 
@@ -10,8 +11,14 @@ pub data Budget { spare_bytes: Size? }
 
 pub data Heavier { extra_bytes: Int }
 
-pub fn Budget.merge(edit self, base: Base, beneath: [Layer], lower: Layer, upper: Layer) -> Layer {
-  merged = merge(base, beneath, lower, upper)
+pub fn Budget.merge(
+  edit self,
+  frame: Frame,
+  beneath: [Layer],
+  lower: Layer,
+  upper: Layer,
+) -> Layer {
+  merged = merge(frame, beneath, lower, upper)
   if edit @spare_bytes is some(spare) {
     spend(edit spare, size_of(merged) - size_of(lower) - size_of(upper))
   }
@@ -19,10 +26,10 @@ pub fn Budget.merge(edit self, base: Base, beneath: [Layer], lower: Layer, upper
   merged
 }
 
-pub fn Budget.ungroup(edit self, group: Layer) -> List<Layer> {
+pub fn Budget.ungroup(edit self, frame: Frame, group: Layer) -> List<Layer> {
   require group.content is :group(_, _)
 
-  freed = ungroup(group)
+  freed = ungroup(frame, group)
   if edit @spare_bytes is some(spare) { spend(edit spare, freed.sum(size_of) - size_of(group)) }
   freed
 }

@@ -1,5 +1,6 @@
 // Merges two neighboring layers into one, or says what prevents it.
 import ./bitmap { Bitmap, Point }
+import ./frame { Frame }
 import ./meaning { Effect, is_shown, layer_effect, marks_effect, seen_on, stack_effect }
 import ./page { Base, Layer, Marks, Paint, Role, View, view_of }
 import ./sheet { Sheet, clipped }
@@ -10,8 +11,8 @@ pub type Obstacle =
   | inverts_other_role(Point)
   | inverts_outside_group(Point)
 
-// `beneath` has the layers under these two, down to the base.
-pub fn merge(base: Base, beneath: [Layer], lower: Layer, upper: Layer) -> Layer fails Obstacle {
+// `beneath` has the layers under these two, down to the frame's base.
+pub fn merge(frame: Frame, beneath: [Layer], lower: Layer, upper: Layer) -> Layer fails Obstacle {
   // Lettering is never merged with artwork, and a merge never turns one into the other.
   claim if succeeds {
     result.role() is some(role) and lower.role() == role and upper.role() == role
@@ -21,8 +22,8 @@ pub fn merge(base: Base, beneath: [Layer], lower: Layer, upper: Layer) -> Layer 
   claim if succeeds {
     every view: View {
       every p: Point {
-        seen_on(base, stack_effect(beneath, view, p).then(layer_effect(result, view, p)))
-          == seen_on(base, stack_effect(beneath, view, p).then(pair_effect(lower, upper, view, p)))
+        frame.seen(stack_effect(beneath, view, p).then(layer_effect(result, view, p)), p)
+          == frame.seen(stack_effect(beneath, view, p).then(pair_effect(lower, upper, view, p)), p)
       }
     }
   }
@@ -43,7 +44,7 @@ pub fn merge(base: Base, beneath: [Layer], lower: Layer, upper: Layer) -> Layer 
   if both.is_blank() { return Layer { ..copy upper, name, merged_names } }
 
   both.lay(upper_sheet)
-  Layer { name, merged_names, content: :drawing(role, combined(base, beneath, role, both)) }
+  Layer { name, merged_names, content: :drawing(role, combined(frame, beneath, role, both)) }
 }
 
 spec fn pair_effect(lower: Layer, upper: Layer, view: View, p: Point) -> Effect {
@@ -69,27 +70,28 @@ fn joined_tones(lower: Layer, upper: Layer) -> Marks? {
 
 // One layer can paint or invert, but not both. A sheet that does both has to paint the pixels that
 // it inverts, so they mustn't depend on which layers are shown.
-fn combined(base: Base, beneath: [Layer], role: Role, take both: Sheet) -> Marks fails Obstacle {
+fn combined(frame: Frame, beneath: [Layer], role: Role, both: Sheet) -> Marks fails Obstacle {
   claim if succeeds {
     every view: View {
       every p: Point {
         if is_shown(role, view) {
-          seen_on(base, stack_effect(beneath, view, p).then(marks_effect(result, p)))
-            == seen_on(base, stack_effect(beneath, view, p).then((old both).at(p)))
+          frame.seen(stack_effect(beneath, view, p).then(marks_effect(result, p)), p)
+            == frame.seen(stack_effect(beneath, view, p).then(both.at(p)), p)
         }
       }
     }
   }
 
-  if both.inverted.is_empty() { return :paint(both.paint) }
-  if both.paint.opaque.is_empty() { return :invert(both.inverted) }
+  inverted = clipped(both.inverted, frame.window)
+  if inverted.is_empty() { return :paint(both.paint) }
+  if clipped(both.paint.opaque, frame.window).is_empty() { return :invert(both.inverted) }
 
-  var painted = backdrop(base, beneath, view_of(role), both.inverted)
-  with_both_roles = backdrop(base, beneath, :everything, both.inverted)
+  var painted = backdrop(frame.base, beneath, view_of(role), inverted)
+  with_both_roles = backdrop(frame.base, beneath, :everything, inverted)
   if painted.mismatch(with_both_roles).sample() is some(p) { fail Obstacle.inverts_other_role(p) }
 
-  if base == :outer_layers {
-    var unknown = copy both.inverted
+  if frame.base == :outer_layers {
+    var unknown = copy inverted
     unknown.remove(painted.paint.opaque)
     if unknown.sample() is some(p) { fail Obstacle.inverts_outside_group(p) }
   }

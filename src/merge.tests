@@ -5,7 +5,7 @@ import ./sample_pages { Pixel, busy_points, composed, random_marks, random_page,
 fn merge_top(layers: Str, base: Base = :paper) -> Layer {
   stack = strip_page(layers).layers
   top = stack.size - 1
-  merge(base, stack[..top - 1], stack[top - 1], stack[top])
+  merge(Frame { base }, stack[..top - 1], stack[top - 1], stack[top])
 }
 
 const balloon = "paint Balloon lettering; black rect 2 0 2 1;"
@@ -14,7 +14,7 @@ const line = "paint Line; black rect 0 0 1 1;"
 test "a merged layer has the lower one's name, and remembers the other's" {
   merged = merge_top("paint a; paint b")
   expect merged.name == "a" and merged.merged_names == ["b"]
-  expect merge(:paper, [], merged, merged).merged_names == ["b", "a", "b"]
+  expect merge(Frame { base: :paper }, [], merged, merged).merged_names == ["b", "a", "b"]
 }
 
 test "lettering only merges with lettering" {
@@ -80,7 +80,12 @@ test "a pair merges exactly when one layer can do its work" (
   beneath = random_page(seed).layers
   pair = List.filled_by(2, _ => Layer { name: "", content: :drawing(role, random_marks(edit rng)) })
   start: Pixel = if on_paper { :white } else { :clear }
-  merged = merge(if on_paper { :paper } else { :nothing }, beneath, pair[0], pair[1]) catch _ {
+  merged = merge(
+    Frame { base: if on_paper { :paper } else { :nothing } },
+    beneath,
+    pair[0],
+    pair[1],
+  ) catch _ {
     expect not one_layer_can_do(beneath, pair, role, start)
     return
   }

@@ -1,8 +1,9 @@
 // Makes every merge that it can in a page, from the bottom up.
 import ./bitmap { Point }
 import ./budget { Budget }
-import ./meaning { is_black, layer_effect, seen_on, stack_effect }
-import ./page { Base, Layer, Page, View, base_of, count_layers }
+import ./frame { Frame }
+import ./meaning { is_black, is_inside, layer_effect, seen_on, stack_effect }
+import ./page { Layer, Page, View, count_layers }
 import ./page_file
 
 pub data Reduction { page: Page, budget: Budget }
@@ -41,32 +42,34 @@ pub fn reduce_within(take budget: Budget, page: Page) -> Reduction {
     // Bytes that are saved higher up can pay for a step that was refused, so that takes another
     // pass.
     count = count_layers(layers)
-    layers = reduce_stack(edit budget, :paper, layers)
+    layers = reduce_stack(edit budget, Frame { base: :paper }, layers)
     if budget.spare_bytes is none or count_layers(layers) == count { break }
   }
 
   Reduction { page: Page { width: page.width, height: page.height, layers }, budget }
 }
 
-fn reduce_stack(edit budget: Budget, base: Base, layers: [Layer]) -> List<Layer> {
+fn reduce_stack(edit budget: Budget, frame: Frame, layers: [Layer]) -> List<Layer> {
   claim every view: View {
     every p: Point {
-      seen_on(base, stack_effect(result, view, p)) == seen_on(base, stack_effect(layers, view, p))
+      frame.seen(stack_effect(result, view, p), p) == frame.seen(stack_effect(layers, view, p), p)
     }
   }
 
   var stack = List<Layer>()
   for layer in layers {
-    place(edit budget, base, edit stack, reduce_inside(edit budget, layer))
+    place(edit budget, frame, edit stack, reduce_inside(edit budget, frame, layer))
   }
 
   stack
 }
 
-fn reduce_inside(edit budget: Budget, layer: Layer) -> Layer {
+fn reduce_inside(edit budget: Budget, frame: Frame, layer: Layer) -> Layer {
   claim every view: View {
     every p: Point {
-      layer_effect(result, view, p) == layer_effect(layer, view, p)
+      if is_inside(frame.window, p) {
+        layer_effect(result, view, p) == layer_effect(layer, view, p)
+      }
     }
   }
 
@@ -75,42 +78,42 @@ fn reduce_inside(edit budget: Budget, layer: Layer) -> Layer {
     name: layer.name,
     merged_names: layer.merged_names,
     mask: layer.mask,
-    content: :group(blend, reduce_stack(edit budget, base_of(blend), layers)),
+    content: :group(blend, reduce_stack(edit budget, frame.inside(blend, layer.mask), layers)),
   }
 }
 
 // Puts a layer on the stack, or if it's a group that can go, each of its layers.
-fn place(edit budget: Budget, base: Base, edit stack: List<Layer>, layer: Layer) {
+fn place(edit budget: Budget, frame: Frame, edit stack: List<Layer>, layer: Layer) {
   claim every view: View {
     every p: Point {
-      seen_on(base, stack_effect(stack, view, p))
-        == seen_on(base, stack_effect(old stack, view, p).then(layer_effect(layer, view, p)))
+      frame.seen(stack_effect(stack, view, p), p)
+        == frame.seen(stack_effect(old stack, view, p).then(layer_effect(layer, view, p)), p)
     }
   }
 
-  if layer.content is not :group(_, _) { return merge_down(edit budget, base, edit stack, layer) }
-  freed = budget.ungroup(layer) catch _ { return stack.push(layer) }
+  if layer.content is not :group(_, _) { return merge_down(edit budget, frame, edit stack, layer) }
+  freed = budget.ungroup(frame, layer) catch _ { return stack.push(layer) }
   for at, inner in freed {
     invariant every view: View {
       every p: Point {
-        seen_on(base, stack_effect(stack, view, p)) == seen_on(
-          base,
+        frame.seen(stack_effect(stack, view, p), p) == frame.seen(
           stack_effect(old stack, view, p).then(stack_effect(freed[..at], view, p)),
+          p,
         )
       }
     }
 
-    place(edit budget, base, edit stack, inner)
+    place(edit budget, frame, edit stack, inner)
   }
 }
 
 // A merge can clear the way for one below it, as when paint covers an inversion, so this goes on
 // down until something prevents one.
-fn merge_down(edit budget: Budget, base: Base, edit stack: List<Layer>, layer: Layer) {
+fn merge_down(edit budget: Budget, frame: Frame, edit stack: List<Layer>, layer: Layer) {
   claim every view: View {
     every p: Point {
-      seen_on(base, stack_effect(stack, view, p))
-        == seen_on(base, stack_effect(old stack, view, p).then(layer_effect(layer, view, p)))
+      frame.seen(stack_effect(stack, view, p), p)
+        == frame.seen(stack_effect(old stack, view, p).then(layer_effect(layer, view, p)), p)
     }
   }
 
@@ -118,13 +121,13 @@ fn merge_down(edit budget: Budget, base: Base, edit stack: List<Layer>, layer: L
   while not stack.is_empty() {
     invariant every view: View {
       every p: Point {
-        seen_on(base, stack_effect(stack, view, p).then(layer_effect(top, view, p)))
-          == seen_on(base, stack_effect(old stack, view, p).then(layer_effect(layer, view, p)))
+        frame.seen(stack_effect(stack, view, p).then(layer_effect(top, view, p)), p)
+          == frame.seen(stack_effect(old stack, view, p).then(layer_effect(layer, view, p)), p)
       }
     }
 
     last = stack.size - 1
-    top = budget.merge(base, stack[..last], stack[last], top) catch _ { break }
+    top = budget.merge(frame, stack[..last], stack[last], top) catch _ { break }
     stack.truncate(last)
   }
 

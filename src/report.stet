@@ -1,8 +1,9 @@
 // Lists the layers that are left, and what prevented each remaining merge.
 import printf
 import ./budget { Budget, Heavier }
+import ./frame { Frame }
 import ./merge { Obstacle }
-import ./page { Base, Content, Layer, Role, base_of }
+import ./page { Content, Layer, Role }
 import ./reduce { Reduction }
 import ./ungroup { Confines }
 
@@ -11,7 +12,7 @@ pub data Totals { layers: Int, bytes: Int }
 pub fn report(before: Totals, after: Totals, reduction: Reduction) -> Text {
   var out = "Before: {describe_totals(before)}\nAfter:  {describe_totals(after)}\n"
   if not reduction.page.layers.is_empty() { out.add("\nFrom the top down:\n") }
-  add_stack(edit out, reduction.budget, :paper, reduction.page.layers, "")
+  add_stack(edit out, reduction.budget, Frame { base: :paper }, reduction.page.layers, "")
   out
 }
 
@@ -19,7 +20,7 @@ fn describe_totals(totals: Totals) -> Text {
   "{totals.layers.with_noun("layer")}, {totals.bytes.with_noun("byte")}"
 }
 
-fn add_stack(edit out: Text, budget: Budget, base: Base, layers: [Layer], indent: Str) {
+fn add_stack(edit out: Text, budget: Budget, frame: Frame, layers: [Layer], indent: Str) {
   for at in reverse 0..layers.size {
     layer = layers[at]
     out.add("{indent}{quoted(layer.name)} ({describe_content(layer.content)})\n")
@@ -29,13 +30,13 @@ fn add_stack(edit out: Text, budget: Budget, base: Base, layers: [Layer], indent
     }
 
     if at > 0 {
-      reason = why_apart(budget, base, layers[..at - 1], layers[at - 1], layer)
+      reason = why_apart(budget, frame, layers[..at - 1], layers[at - 1], layer)
       out.add("{indent}  apart from {quoted(layers[at - 1].name)}: {reason}\n")
     }
 
     if layer.content is :group(blend, inner) {
-      out.add("{indent}  stays a group: {why_grouped(budget, layer)}\n")
-      add_stack(edit out, budget, base_of(blend), inner, indent + "    ")
+      out.add("{indent}  stays a group: {why_grouped(budget, frame, layer)}\n")
+      add_stack(edit out, budget, frame.inside(blend, layer.mask), inner, indent + "    ")
     }
   }
 }
@@ -53,9 +54,9 @@ fn describe_content(content: Content) -> Text {
 }
 
 // This tries the merge again, so the reason is about the layers as they were saved.
-fn why_apart(budget: Budget, base: Base, beneath: [Layer], lower: Layer, upper: Layer) -> Text {
+fn why_apart(budget: Budget, frame: Frame, beneath: [Layer], lower: Layer, upper: Layer) -> Text {
   var trial = copy budget
-  _ = trial.merge(base, beneath, lower, upper) catch e {
+  _ = trial.merge(frame, beneath, lower, upper) catch e {
     return match e {
       Obstacle(obstacle) => describe_obstacle(obstacle, lower, upper)
       Heavier(growth) => "merging them {describe_growth(growth)}"
@@ -80,9 +81,9 @@ fn describe_obstacle(obstacle: Obstacle, lower: Layer, upper: Layer) -> Text {
   }
 }
 
-fn why_grouped(budget: Budget, group: Layer) -> Text {
+fn why_grouped(budget: Budget, frame: Frame, group: Layer) -> Text {
   var trial = copy budget
-  _ = trial.ungroup(group) catch e {
+  _ = trial.ungroup(frame, group) catch e {
     return match e {
       Confines(leak) => {
         "without it, an inversion would get out at {leak.point} {describe_shown(leak.role)}"

@@ -73,7 +73,7 @@ test "a step that was too heavy says by how much" {
 
 test "an inversion that leaves a kept group is named" {
   stack = strip_page("paint Line; black rect 0 0 1 1; invert Flash; area rect 0 0 2 1").layers
-  expect why_apart(Limit.tight.budget, :outer_layers, [], stack[0], stack[1])
+  expect why_apart(Limit.tight.budget, Frame { base: :outer_layers }, [], stack[0], stack[1])
     == `"Flash" inverts what's beneath their group at (1, 0)`
 }
 

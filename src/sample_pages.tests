@@ -115,12 +115,36 @@ pub fn broad_page(seed: u32) -> Page {
   Page { width: broad_width, height: broad_height, layers: broad_layers(edit rng, "", 2) }
 }
 
-pub type Spread = busy | broad
+// A few busy layers in a group that's too heavy to dissolve, since each of the tones above them
+// would take on the outline of its mask.
+fn panel_page(seed: u32) -> Page {
+  var rng = random.new(seed)
+  var layers = random_layers(edit rng, "0.", 1)
+  whole =
+    Shape.rect(Corner { x: 0, y: 0 }, broad_width, broad_height).pixels(broad_width, broad_height)
+  tone = Tone { ink: :black, pattern: Pattern { width: 2, rows: [1] } }
+  for at in 0..12 {
+    layers.push(Layer {
+      name: "tone {at}",
+      content: :drawing(Role.all[at % 2], :tone(tone, whole)),
+    })
+  }
+
+  var mask =
+    Shape.oval(Corner { x: 0, y: 0 }, broad_width, broad_height).pixels(broad_width, broad_height)
+  mask.remove(random_area(edit rng))
+  blend: Blend = if rng.chance(0.3) { :isolated } else { :pass_through }
+  panel = Layer { name: "0", mask, content: :group(blend, layers) }
+  Page { width: broad_width, height: broad_height, layers: [panel] }
+}
+
+pub type Spread = busy | broad | panel
 
 pub fn Spread.page(self, seed: u32) -> Page {
   match self {
     :busy => random_page(seed)
     :broad => broad_page(seed)
+    :panel => panel_page(seed)
   }
 }
 

@@ -2,6 +2,7 @@
 part proofs/ungroup
 
 import ./bitmap { Bitmap, Point }
+import ./frame { Frame }
 import ./meaning { Effect, is_inside, layer_effect, marks_effect, stack_effect }
 import ./page { Layer, Marks, Paint, Role, View, view_of }
 import ./sheet { clipped }
@@ -9,12 +10,14 @@ import ./sheet { clipped }
 // Without its group, an inversion would reach further at this point, with just this role shown.
 pub data Confines { role: Role, point: Point }
 
-pub fn ungroup(group: Layer) -> List<Layer> fails Confines {
+pub fn ungroup(frame: Frame, group: Layer) -> List<Layer> fails Confines {
   require group.content is :group(_, _)
   claim if succeeds {
     every view: View {
       every p: Point {
-        stack_effect(result, view, p) == layer_effect(group, view, p)
+        if is_inside(frame.window, p) {
+          stack_effect(result, view, p) == layer_effect(group, view, p)
+        }
       }
     }
   }
@@ -23,6 +26,7 @@ pub fn ungroup(group: Layer) -> List<Layer> fails Confines {
   // view that are named: both as its layers are, and with the idle inversions cut away.
   claim if fails Confines { role, point } {
     group.content is :group(:isolated, inner)
+      and is_inside(frame.window, point)
       and is_inside(group.mask, point)
       and stack_effect(inner, view_of(role), point) == :invert
       and trimmed_effect(inner, false, view_of(role), point) == :invert
@@ -33,8 +37,9 @@ pub fn ungroup(group: Layer) -> List<Layer> fails Confines {
 
   // Two inversions cancel, so cutting an idle one can let another out. There it's left whole.
   trimmed = without_idle_inversions(layers, Bitmap())
-  var spared = let_out_by_trimming(layers, trimmed, :artwork, group.mask)
-  spared.add(let_out_by_trimming(layers, trimmed, :lettering, group.mask))
+  window = frame.inside(blend, group.mask).window
+  var spared = let_out_by_trimming(layers, trimmed, :artwork, window)
+  spared.add(let_out_by_trimming(layers, trimmed, :lettering, window))
   prove every p: Point { trims_safely(layers, p) } by { stack_trims_safely(layers, p) }
 
   cut_all(
@@ -44,8 +49,8 @@ pub fn ungroup(group: Layer) -> List<Layer> fails Confines {
 }
 
 // Fails if the layers let an inversion out there before they were trimmed too.
-fn let_out_by_trimming(layers: [Layer], trimmed: [Layer], role: Role, mask: Bitmap?) -> Bitmap {
-  leak = escaping(trimmed, role, mask)
+fn let_out_by_trimming(layers: [Layer], trimmed: [Layer], role: Role, window: Bitmap?) -> Bitmap {
+  leak = escaping(trimmed, role, window)
   if escaping(layers, role, leak).sample() is some(point) { fail Confines { role, point } }
   leak
 }

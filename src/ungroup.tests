@@ -2,7 +2,9 @@ import ./page { Blend }
 import ./sample_pages { Pixel, busy_points, composed, random_page, strip_page }
 import ./samples { contains }
 
-fn ungrouped(lines: Str) -> List<Layer> { ungroup(strip_page(lines).layers[0]) }
+fn ungrouped(lines: Str) -> List<Layer> {
+  ungroup(Frame { base: :paper }, strip_page(lines).layers[0])
+}
 
 const flash = "invert Flash; area rect 0 0 8 1;"
 
@@ -61,7 +63,7 @@ fn needs_its_group(group: Layer, view: View, p: Point) -> Bool {
 }
 
 fn expect_right_ungrouping(group: Layer, points: [Point]) {
-  freed = ungroup(group) catch leak {
+  freed = ungroup(Frame { base: :paper }, group) catch leak {
     expect needs_its_group(group, view_of(leak.role), leak.point)
     return
   }

@@ -1,0 +1,195 @@
+// Judges the printed report of a drawn page. The slow renderer says whether each reason is true of
+// the layer, the point and the view that it names.
+import ./bitmap { Bitmap, Point }
+import ./frame { Frame }
+import ./merge { merge }
+import ./page { Base, Layer, Page, View }
+import ./page_file
+import ./reduce { reduce_within }
+import ./report { Totals, report }
+import ./sample_pages { Limit, Pixel, Spread, composed, strip_page }
+import ./samples { contains }
+import ./ungroup { ungroup }
+
+// What a report says, by the name of the layer that it says it under.
+type Reasons { apart: Map<Text, Text> = Map(), grouped: Map<Text, Text> = Map() }
+
+fn reasons_in(text: Str) -> Reasons {
+  var reasons = Reasons {}, name = ""
+  for line in text.lines() {
+    words = line.trim()
+    if words.starts_with("\"") { name = first_quoted(words) }
+    if words.strip_prefix("apart from ") is some(rest) { reasons.apart[name] = rest }
+    if words.strip_prefix("stays a group: ") is some(rest) { reasons.grouped[name] = rest }
+  }
+
+  reasons
+}
+
+fn first_quoted(text: Str) -> Str { text.split('"').get(1) else panic("no name is quoted") }
+
+fn named_point(reason: Str) -> Point {
+  inside = reason.split_in(parentheses).get(1) else panic("no point is named")
+  [x, y] = inside.split(',').filter_map(number => number.trim().to_int()) else panic("not a point")
+  Point { x: u16(x), y: u16(y) }
+}
+
+const parentheses = ascii_set("()")
+
+// Where a stack of layers is in its page.
+type Surroundings {
+  base: Base,
+  masks: List<Bitmap>,  // Those of the groups around it.
+  spare_bytes: Int,     // How much lighter the saved file is than the one that was read.
+}
+
+fn Surroundings.shows(self, p: Point) -> Bool { @masks.all(mask => contains(mask, p)) }
+
+fn Surroundings.frame(self) -> Frame {
+  var window = @masks.first()
+  for mask in @masks { window = window?.intersection(mask) }
+  Frame { base: @base, window }
+}
+
+fn inverts(layers: [Layer], view: View, p: Point) -> Bool {
+  composed(layers, view, p, :white) == :black and composed(layers, view, p, :black) == :white
+}
+
+fn file_size(layers: [Layer]) -> Int { page_file.encode(Page { width: 1, height: 1, layers }).size }
+
+fn expect_too_heavy(reason: Str, step: Str, extra_bytes: Int, around: Surroundings) {
+  expect extra_bytes > around.spare_bytes
+  expect reason
+    == "{step} would add {extra_bytes.with_noun("byte")}, and make the file heavier than it was"
+}
+
+fn expect_inversion(reason: Str, beneath: [Layer], pair: [Layer], around: Surroundings) {
+  (name, p) = (first_quoted(reason), named_point(reason))
+  expect pair.any(layer => layer.name == name and inverts([layer], :everything, p))
+  expect inverts(pair, :everything, p) and around.shows(p)
+
+  if reason == "\"{name}\" inverts what's beneath their group at {p}" {
+    expect around.base == :outer_layers and composed(beneath, :everything, p, :clear) == :clear
+    return
+  }
+
+  own_view: View = if pair[0].role() == :artwork { :artwork } else { :lettering }
+  expect reason
+    == if own_view == :artwork {
+      "\"{name}\" inverts lettering at {p}, and no paint there suits it both shown and hidden"
+    } else {
+      "\"{name}\" inverts artwork at {p}, which would be copied into the lettering"
+    }
+
+  starts: List<Pixel> = match around.base {
+    :paper => [:white]
+    :nothing => [:clear]
+    :outer_layers => [:black, :white]
+  }
+
+  expect starts.any(start => {
+    composed(beneath, own_view, p, start) != composed(beneath, :everything, p, start)
+  })
+}
+
+fn expect_apart(line: Str, beneath: [Layer], pair: [Layer], around: Surroundings) {
+  reason = line.strip_prefix("\"{pair[0].name}\": ") else panic("the wrong neighbor is named")
+  groups = pair.filter(layer => layer.content is :group(_, _))
+  if not groups.is_empty() {
+    expect groups.any(group => reason == "\"{group.name}\" stays a group")
+  } else if pair[0].role() != pair[1].role() {
+    expect reason == "lettering is never merged with artwork"
+  } else if reason.starts_with("merging") {
+    merged = merge(around.frame(), beneath, pair[0], pair[1])
+    expect_too_heavy(reason, "merging them", file_size([merged]) - file_size(pair), around)
+  } else {
+    expect_inversion(reason, beneath, pair, around)
+  }
+}
+
+fn expect_grouped(reason: Str, group: Layer, around: Surroundings) {
+  if reason.starts_with("ungrouping") {
+    extra_bytes = file_size(ungroup(around.frame(), group)) - file_size([group])
+    return expect_too_heavy(reason, "ungrouping it", extra_bytes, around)
+  }
+
+  p = named_point(reason)
+  start = "without it, an inversion would get out at {p}"
+  view: View = if reason == "{start} with the lettering hidden" { :artwork } else { :lettering }
+  expect view == :artwork or reason == "{start} with only the lettering shown"
+  :group(_, inner) = group.content else panic("only a group has this reason")
+  opened = Layer { ..group, content: :group(:pass_through, inner) }
+  expect inverts([opened], view, p) and not inverts([group], view, p) and around.shows(p)
+}
+
+fn expect_stack(reasons: Reasons, layers: [Layer], around: Surroundings) {
+  for at, layer in layers {
+    expect reasons.apart.has(layer.name) == (at > 0)
+    expect reasons.grouped.has(layer.name) == (layer.content is :group(_, _))
+    if at > 0 {
+      expect_apart(reasons.apart[layer.name], layers[..at - 1], layers[at - 1..at + 1], around)
+    }
+
+    :group(blend, inner) = layer.content else continue
+    expect_grouped(reasons.grouped[layer.name], layer, around)
+    var inside = copy around
+    inside.base = if blend == :isolated { :nothing } else { :outer_layers }
+    if layer.mask is some(mask) { inside.masks.push(mask) }
+    expect_stack(reasons, inner, inside)
+  }
+}
+
+// Returns the report. No two of the page's layers may have the same name.
+fn judged_report(sample: Page, limit: Limit) -> Text {
+  reduction = reduce_within(limit.budget, sample)
+  totals = Totals { layers: 0, bytes: 0 }
+  text = report(totals, totals, reduction)
+  spare_bytes = file_size(sample.layers) - file_size(reduction.page.layers)
+  around = Surroundings { base: :paper, masks: [], spare_bytes }
+  expect_stack(reasons_in(text), reduction.page.layers, around)
+  text
+}
+
+test "every reason is true" (seed: u32, spread: Spread, limit: Limit) {
+  _ = judged_report(spread.page(seed), limit)
+}
+
+test "the drawn pages give every kind of reason" {
+  var all = ""
+  for (spread, count) in [(Spread.busy, 200), (:broad, 10), (:panel, 20)] {
+    for seed in 0..count { all.add(judged_report(spread.page(u32(seed)), :tight)) }
+  }
+
+  for kind in [
+    "\" stays a group",
+    "never merged",
+    "inverts lettering",
+    "inverts artwork",
+    "beneath their group",
+    "lettering hidden",
+    "only the lettering",
+    "merging them",
+    "ungrouping it",
+  ] {
+    expect all.contains(kind)
+  }
+}
+
+// This group has to stay, and shows its layers only at the left.
+const panel = """
+  group Panel isolated; mask rect 0 0 4 1
+  paint Word lettering; black rect 0 0 1 1; black rect 6 0 1 1
+  invert Night; area rect 0 0 1 1
+  paint Gap lettering
+
+  """
+
+test "an inversion doesn't keep two layers apart where their group's mask hides it" {
+  layers = "paint Line; black rect 2 0 1 1; invert Flash; area rect 6 0 1 1; end"
+  expect judged_report(strip_page(panel + layers), :unlimited).contains(`merged with "Flash"`)
+}
+
+test "nor does it keep a group there" {
+  inset = "group Inset isolated; paint a lettering; black rect 6 0 1 1; invert b; area rect 6 0 1 1"
+  expect not judged_report(strip_page("{panel}{inset}; end; end"), :unlimited).contains("Inset")
+}
