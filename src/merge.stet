@@ -1,7 +1,7 @@
 // Merges two neighboring layers into one, or says what prevents it.
 import ./bitmap { Bitmap, Point }
 import ./frame { Frame }
-import ./meaning { Effect, is_shown, layer_effect, marks_effect, seen_on, stack_effect }
+import ./meaning { Effect, is_inside, is_shown, layer_effect, marks_effect, seen_on, stack_effect }
 import ./page { Base, Layer, Marks, Paint, Role, View, view_of }
 import ./sheet { Sheet, clipped }
 
@@ -28,6 +28,9 @@ pub fn merge(frame: Frame, beneath: [Layer], lower: Layer, upper: Layer) -> Laye
     }
   }
 
+  // A merge is only refused for a reason that's true, at the point that it names.
+  claim if fails Obstacle(obstacle) { is_in_the_way(obstacle, frame, beneath, lower, upper) }
+
   (some(role), some(upper_role)) = (lower.role(), upper.role()) else fail Obstacle.group
   if role != upper_role { fail Obstacle.different_roles }
 
@@ -49,6 +52,47 @@ pub fn merge(frame: Frame, beneath: [Layer], lower: Layer, upper: Layer) -> Laye
 
 spec fn pair_effect(lower: Layer, upper: Layer, view: View, p: Point) -> Effect {
   layer_effect(lower, view, p).then(layer_effect(upper, view, p))
+}
+
+spec fn is_in_the_way(
+  obstacle: Obstacle,
+  frame: Frame,
+  beneath: [Layer],
+  lower: Layer,
+  upper: Layer,
+) -> Bool {
+  :drawing(role, _) = lower.content else return obstacle == :group
+  :drawing(upper_role, _) = upper.content else return obstacle == :group
+  if role != upper_role { return obstacle == :different_roles }
+  cannot_be_one_layer(
+    obstacle,
+    frame,
+    beneath,
+    role,
+    p => pair_effect(lower, upper, :everything, p),
+  )
+}
+
+// The pair paints somewhere, so one inversion can't replace it. And at the obstacle's point it
+// inverts a pixel that isn't always the same, so paint can't either.
+spec fn cannot_be_one_layer(
+  obstacle: Obstacle,
+  frame: Frame,
+  beneath: [Layer],
+  role: Role,
+  pair: fn(Point) -> Effect,
+) -> Bool {
+  :inverts_other_role(p) | :inverts_outside_group(p) = obstacle else return false
+  with_both_roles = seen_on(frame.base, stack_effect(beneath, :everything, p))
+  varies = if obstacle is :inverts_other_role(_) {
+    with_both_roles != seen_on(frame.base, stack_effect(beneath, view_of(role), p))
+  } else {
+    frame.base == :outer_layers and not with_both_roles.is_opaque()
+  }
+
+  is_inside(frame.window, p) and pair(p) == :invert and varies and any painted: Point {
+    is_inside(frame.window, painted) and pair(painted).is_opaque()
+  }
 }
 
 // Two areas of the same tone stay a tone, which is lighter than its dots would be.
@@ -82,9 +126,13 @@ fn combined(frame: Frame, beneath: [Layer], role: Role, both: Sheet) -> Marks fa
     }
   }
 
-  inverted = clipped(both.inverted, frame.window)
+  claim if fails Obstacle(obstacle) {
+    cannot_be_one_layer(obstacle, frame, beneath, role, p => both.at(p))
+  }
+
+  inverted = clipped(both.inversions(), frame.window)
   if inverted.is_empty() { return :paint(both.paint) }
-  if clipped(both.paint.opaque, frame.window).is_empty() { return :invert(both.inverted) }
+  if clipped(both.paint.opaque, frame.window).sample() is none { return :invert(both.inverted) }
 
   var painted = backdrop(frame.base, beneath, view_of(role), inverted)
   with_both_roles = backdrop(frame.base, beneath, :everything, inverted)

@@ -1,5 +1,8 @@
 import random
-import ./sample_pages { Pixel, busy_points, composed, random_marks, random_page, strip_page }
+import ./sample_pages {
+  Pixel, busy_points, composed, possible_pixels, random_marks, random_mask, random_page, strip_page,
+}
+import ./samples { contains }
 
 // Merges the top two layers of a sketch that's 8 pixels wide.
 fn merge_top(layers: Str, base: Base = :paper) -> Layer {
@@ -56,44 +59,49 @@ test "an inversion that leaves a pass-through group can't be painted" {
 }
 
 // Tries every pixel that a paint or an invert layer could have, at each point.
-fn one_layer_can_do(beneath: [Layer], pair: [Layer], role: Role, start: Pixel) -> Bool {
-  can_paint = busy_points().all(p => {
-    Pixel.all.any(ink => [View.everything, view_of(role)].all(view => {
+fn one_layer_can_do(
+  beneath: [Layer],
+  pair: [Layer],
+  role: Role,
+  starts: [Pixel],
+  points: [Point],
+) -> Bool {
+  can_paint = points.all(p => {
+    Pixel.all.any(ink => [View.everything, view_of(role)].all(view => starts.all(start => {
       before = composed(beneath, view, p, start)
       composed(pair, view, p, before) == if ink == :clear { before } else { ink }
-    }))
+    })))
   })
 
-  never_paints = busy_points().all(p => {
+  never_paints = points.all(p => {
     composed(pair, :everything, p, :black) != composed(pair, :everything, p, :white)
   })
 
   can_paint or never_paints
 }
 
-test "a pair merges exactly when one layer can do its work" (
-  seed: u32,
-  role: Role,
-  on_paper: Bool,
-) {
+test "a pair merges exactly when one layer can do its work" (seed: u32, role: Role, base: Base) {
   var rng = random.new(Int(seed) + 1)
   beneath = random_page(seed).layers
-  pair = List.filled_by(2, _ => Layer { name: "", content: :drawing(role, random_marks(edit rng)) })
-  start: Pixel = if on_paper { :white } else { :clear }
-  merged = merge(
-    Frame { base: if on_paper { :paper } else { :nothing } },
-    beneath,
-    pair[0],
-    pair[1],
-  ) catch _ {
-    expect not one_layer_can_do(beneath, pair, role, start)
+  pair = List.filled_by(2, _ => {
+    Layer { name: "", mask: random_mask(edit rng), content: :drawing(role, random_marks(edit rng)) }
+  })
+
+  frame = Frame { base, window: random_mask(edit rng) }
+  points =
+    busy_points().filter(p => if frame.window is some(open) { contains(open, p) } else { true })
+  starts = possible_pixels(base)
+  merged = merge(frame, beneath, pair[0], pair[1]) catch _ {
+    expect not one_layer_can_do(beneath, pair, role, starts, points)
     return
   }
 
   for view in View.all {
-    for p in busy_points() {
-      before = composed(beneath, view, p, start)
-      expect composed([merged], view, p, before) == composed(pair, view, p, before)
+    for p in points {
+      for start in starts {
+        before = composed(beneath, view, p, start)
+        expect composed([merged], view, p, before) == composed(pair, view, p, before)
+      }
     }
   }
 }

@@ -7,7 +7,7 @@ import ./page { Base, Layer, Page, View }
 import ./page_file
 import ./reduce { reduce_within }
 import ./report { Totals, report }
-import ./sample_pages { Limit, Pixel, Spread, composed, strip_page }
+import ./sample_pages { Limit, Spread, composed, possible_pixels, strip_page }
 import ./samples { contains }
 import ./ungroup { ungroup }
 
@@ -81,13 +81,7 @@ fn expect_inversion(reason: Str, beneath: [Layer], pair: [Layer], around: Surrou
       "\"{name}\" inverts artwork at {p}, which would be copied into the lettering"
     }
 
-  starts: List<Pixel> = match around.base {
-    :paper => [:white]
-    :nothing => [:clear]
-    :outer_layers => [:black, :white]
-  }
-
-  expect starts.any(start => {
+  expect possible_pixels(around.base).any(start => {
     composed(beneath, own_view, p, start) != composed(beneath, :everything, p, start)
   })
 }

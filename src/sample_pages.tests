@@ -2,7 +2,7 @@
 import random { Rng }
 import ./bitmap { Bitmap, Point }
 import ./budget { Budget }
-import ./page { Blend, Ink, Layer, Marks, Page, Paint, Role, Tone, View }
+import ./page { Base, Blend, Ink, Layer, Marks, Page, Paint, Role, Tone, View }
 import ./pattern { Pattern }
 import ./samples { contains }
 import ./shape { Corner, Shape }
@@ -23,6 +23,10 @@ fn random_area(edit rng: Rng) -> Bitmap {
   area
 }
 
+pub fn random_mask(edit rng: Rng) -> Bitmap? {
+  if rng.chance(0.3) { random_area(edit rng) } else { none }
+}
+
 pub fn random_marks(edit rng: Rng) -> Marks {
   area = random_area(edit rng)
   match rng.below(5) {
@@ -40,7 +44,7 @@ fn random_layers(edit rng: Rng, prefix: Str, depth: Int) -> List<Layer> {
   var layers = List<Layer>()
   for index in 0..rng.below(7) {
     name = "{prefix}{index}"
-    mask = if rng.chance(0.3) { some(random_area(edit rng)) } else { none }
+    mask = random_mask(edit rng)
     if depth > 0 and rng.chance(0.3) {
       blend: Blend = if rng.chance(0.5) { :isolated } else { :pass_through }
       inner = random_layers(edit rng, "{name}.", depth - 1)
@@ -149,6 +153,15 @@ pub fn Spread.page(self, seed: u32) -> Page {
 }
 
 pub type Pixel = clear | black | white
+
+// What a stack may find beneath it.
+pub fn possible_pixels(base: Base) -> List<Pixel> {
+  match base {
+    :paper => [:white]
+    :nothing => [:clear]
+    :outer_layers => [:clear, :black, :white]
+  }
+}
 
 fn drawn(marks: Marks, p: Point, beneath: Pixel) -> Pixel {
   match marks {

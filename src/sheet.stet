@@ -24,6 +24,14 @@ pub fn Sheet.new() -> Sheet {
 
 pub fn Sheet.is_blank(self) -> Bool { @paint.opaque.is_empty() and @inverted.is_empty() }
 
+pub fn Sheet.inversions(self) -> Bitmap {
+  claim every p: Point { result.has(p) == (@at(p) == :invert) }
+
+  var area = copy @inverted
+  area.remove(@paint.opaque)
+  area
+}
+
 // Lays another sheet on top of this one.
 pub fn Sheet.lay(edit self, upper: Sheet) {
   claim every p: Point { @at(p) == (old self).at(p).then(upper.at(p)) }
@@ -41,11 +49,11 @@ pub fn Sheet.lay(edit self, upper: Sheet) {
 
 // Returns the pixels where two sheets differ.
 pub fn Sheet.mismatch(self, other: Sheet) -> Bitmap {
-  claim every p: Point { result.has(p) or @at(p) == other.at(p) }
+  claim every p: Point { result.has(p) == (@at(p) != other.at(p)) }
 
   var differing = @paint.opaque.mismatch(other.paint.opaque)
-  differing.add(@paint.black.mismatch(other.paint.black))
-  differing.add(@inverted.mismatch(other.inverted))
+  differing.add(@paint.black.mismatch(other.paint.black).intersection(@paint.opaque))
+  differing.add(@inversions().mismatch(other.inversions()))
   differing
 }
 
@@ -115,8 +123,7 @@ pub fn render(page: Page, view: View) -> Bitmap {
   claim every p: Point { result.has(p) == is_black(page, view, p) }
 
   sheet = of_stack(page.layers, view)
-  var black = copy sheet.inverted
-  black.remove(sheet.paint.opaque)
+  var black = sheet.inversions()
   black.add(sheet.paint.black.intersection(sheet.paint.opaque))
   black
 }

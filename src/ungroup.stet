@@ -61,10 +61,7 @@ fn escaping(layers: [Layer], role: Role, window: Bitmap?) -> Bitmap {
     result.has(p) == (is_inside(window, p) and stack_effect(layers, view_of(role), p) == :invert)
   }
 
-  drawn = sheet.of_stack(layers, view_of(role), window)
-  var escaped = copy drawn.inverted
-  escaped.remove(drawn.paint.opaque)
-  escaped
+  sheet.of_stack(layers, view_of(role), window).inversions()
 }
 
 // In an isolated group, an inversion does nothing where no layer beneath it is opaque. Cutting that
