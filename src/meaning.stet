@@ -82,3 +82,16 @@ pub spec fn seen_on(base: Base, effect: Effect) -> Effect {
     :outer_layers => effect
   }
 }
+
+// Lists the drawings that have gone into a stack, from the bottom up, each with the role that it
+// has there.
+pub spec fn roster(layers: [Layer]) -> [(Text, Role)] {
+  layers.flat_map(layer => layer_roster(layer))
+}
+
+pub spec fn layer_roster(layer: Layer) -> [(Text, Role)] {
+  match layer.content {
+    :drawing(role, _) => [(layer.name, role)] + layer.merged_names.map(name => (name, role))
+    :group(_, layers) => roster(layers)
+  }
+}

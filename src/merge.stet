@@ -1,7 +1,9 @@
 // Merges two neighboring layers into one, or says what prevents it.
 import ./bitmap { Bitmap, Point }
 import ./frame { Frame }
-import ./meaning { Effect, is_inside, is_shown, layer_effect, marks_effect, seen_on, stack_effect }
+import ./meaning {
+  Effect, is_inside, is_shown, layer_effect, layer_roster, marks_effect, seen_on, stack_effect,
+}
 import ./page { Base, Layer, Marks, Paint, Role, View, view_of }
 import ./sheet { Sheet, clipped }
 
@@ -16,6 +18,10 @@ pub fn merge(frame: Frame, beneath: [Layer], lower: Layer, upper: Layer) -> Laye
   // Lettering is never merged with artwork, and a merge never turns one into the other.
   claim if succeeds {
     result.role() is some(role) and lower.role() == role and upper.role() == role
+  }
+
+  claim if succeeds {
+    layer_roster(result) == layer_roster(lower) + layer_roster(upper)
   }
 
   // The merged layer looks the same as the two did.

@@ -2,7 +2,7 @@
 import ./bitmap { Point }
 import ./budget { Budget }
 import ./frame { Frame }
-import ./meaning { is_black, is_inside, layer_effect, seen_on, stack_effect }
+import ./meaning { is_black, is_inside, layer_effect, layer_roster, roster, seen_on, stack_effect }
 import ./page { Layer, Page, View, count_layers }
 import ./page_file
 
@@ -19,6 +19,9 @@ pub fn reduce(page: Page, max_bytes: Size) -> Reduction {
     every p: Point { is_black(result.page, view, p) == is_black(page, view, p) }
   }
 
+  // Every drawing is still named, in its order, and in a layer of its own role.
+  claim roster(result.page.layers) == roster(page.layers)
+
   claim result.page.width == page.width and result.page.height == page.height
 
   fullest = reduce_within(Budget { spare_bytes: none }, page)
@@ -32,6 +35,7 @@ pub fn reduce(page: Page, max_bytes: Size) -> Reduction {
 pub fn reduce_within(take budget: Budget, page: Page) -> Reduction {
   var layers = copy page.layers
   loop {
+    invariant roster(layers) == roster(page.layers)
     invariant every view: View {
       every p: Point {
         seen_on(:paper, stack_effect(layers, view, p))
@@ -50,6 +54,7 @@ pub fn reduce_within(take budget: Budget, page: Page) -> Reduction {
 }
 
 fn reduce_stack(edit budget: Budget, frame: Frame, layers: [Layer]) -> List<Layer> {
+  claim roster(result) == roster(layers)
   claim every view: View {
     every p: Point {
       frame.seen(stack_effect(result, view, p), p) == frame.seen(stack_effect(layers, view, p), p)
@@ -65,6 +70,7 @@ fn reduce_stack(edit budget: Budget, frame: Frame, layers: [Layer]) -> List<Laye
 }
 
 fn reduce_inside(edit budget: Budget, frame: Frame, layer: Layer) -> Layer {
+  claim layer_roster(result) == layer_roster(layer)
   claim every view: View {
     every p: Point {
       if is_inside(frame.window, p) {
@@ -84,6 +90,7 @@ fn reduce_inside(edit budget: Budget, frame: Frame, layer: Layer) -> Layer {
 
 // Puts a layer on the stack, or if it's a group that can go, each of its layers.
 fn place(edit budget: Budget, frame: Frame, edit stack: List<Layer>, layer: Layer) {
+  claim roster(stack) == roster(old stack) + layer_roster(layer)
   claim every view: View {
     every p: Point {
       frame.seen(stack_effect(stack, view, p), p)
@@ -94,6 +101,7 @@ fn place(edit budget: Budget, frame: Frame, edit stack: List<Layer>, layer: Laye
   if layer.content is not :group(_, _) { return merge_down(edit budget, frame, edit stack, layer) }
   freed = budget.ungroup(frame, layer) catch _ { return stack.push(layer) }
   for at, inner in freed {
+    invariant roster(stack) == roster(old stack) + roster(freed[..at])
     invariant every view: View {
       every p: Point {
         frame.seen(stack_effect(stack, view, p), p) == frame.seen(
@@ -110,6 +118,7 @@ fn place(edit budget: Budget, frame: Frame, edit stack: List<Layer>, layer: Laye
 // A merge can clear the way for one below it, as when paint covers an inversion, so this goes on
 // down until something prevents one.
 fn merge_down(edit budget: Budget, frame: Frame, edit stack: List<Layer>, layer: Layer) {
+  claim roster(stack) == roster(old stack) + layer_roster(layer)
   claim every view: View {
     every p: Point {
       frame.seen(stack_effect(stack, view, p), p)
@@ -119,6 +128,7 @@ fn merge_down(edit budget: Budget, frame: Frame, edit stack: List<Layer>, layer:
 
   var top = copy layer
   while not stack.is_empty() {
+    invariant roster(stack) + layer_roster(top) == roster(old stack) + layer_roster(layer)
     invariant every view: View {
       every p: Point {
         frame.seen(stack_effect(stack, view, p).then(layer_effect(top, view, p)), p)

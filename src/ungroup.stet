@@ -3,7 +3,9 @@ part proofs/ungroup
 
 import ./bitmap { Bitmap, Point }
 import ./frame { Frame }
-import ./meaning { Effect, is_inside, layer_effect, marks_effect, stack_effect }
+import ./meaning {
+  Effect, is_inside, layer_effect, layer_roster, marks_effect, roster, stack_effect,
+}
 import ./page { Layer, Marks, Paint, Role, View, view_of }
 import ./sheet { clipped }
 
@@ -21,6 +23,8 @@ pub fn ungroup(frame: Frame, group: Layer) -> List<Layer> fails Confines {
       }
     }
   }
+
+  claim if succeeds { roster(result) == layer_roster(group) }
 
   // Only an isolated group stays, and only if an inversion would get out at the point and in the
   // view that are named: both as its layers are, and with the idle inversions cut away.
@@ -67,6 +71,7 @@ fn escaping(layers: [Layer], role: Role, window: Bitmap?) -> Bitmap {
 // In an isolated group, an inversion does nothing where no layer beneath it is opaque. Cutting that
 // part away keeps it from reaching the page once the group is gone. Nothing is cut in `spared`.
 fn without_idle_inversions(layers: [Layer], spared: Bitmap) -> List<Layer> {
+  claim roster(result) == roster(layers)
   claim every view: View {
     every p: Point {
       stack_effect(result, view, p) == trimmed_effect(layers, spared.has(p), view, p)
@@ -75,6 +80,7 @@ fn without_idle_inversions(layers: [Layer], spared: Bitmap) -> List<Layer> {
 
   var trimmed = List<Layer>(), kept = copy spared
   for at, layer in layers {
+    invariant roster(trimmed) == roster(layers[..at])
     invariant every p: Point {
       kept.has(p) == (spared.has(p) or stack_effect(layers[..at], :everything, p).is_opaque())
     }
@@ -119,6 +125,7 @@ spec fn trimmed_layer_effect(layer: Layer, is_kept: Bool, view: View, p: Point) 
 }
 
 fn cut_all(layers: [Layer], mask: Bitmap?) -> List<Layer> {
+  claim roster(result) == roster(layers)
   claim every view: View {
     every p: Point {
       stack_effect(result, view, p)
@@ -135,7 +142,7 @@ fn cut_all(layers: [Layer], mask: Bitmap?) -> List<Layer> {
 
 // Returns the part of a layer that's inside an area.
 fn cut(layer: Layer, area: Bitmap) -> Layer {
-  claim result.role() == layer.role()
+  claim result.role() == layer.role() and layer_roster(result) == layer_roster(layer)
   claim every view: View {
     every p: Point {
       layer_effect(result, view, p)
