@@ -18,7 +18,8 @@
 ## Rules that must always hold
 1. With all lettering shown, the page has exactly the pixels that it had.
 2. With all lettering hidden, it has too, so drawing behind a speech balloon is kept.
-3. Lettering is never merged into artwork, nor artwork into lettering.
+3. Lettering is never merged into artwork, nor artwork into lettering. Each keeps its own black, white
+   and clear pixels, except where an inversion reaches bare paper.
 4. Neighbors are left apart only if something prevents their merge, and the report says what.
 5. The file that's written is never heavier than the one that was read.
 6. The artist's file is never changed, and a damaged one is refused, not half read.
@@ -30,7 +31,7 @@
 - Merging applies masks and turns a tone into pixels, unless the other layer is blank or has the same
   tone. What was masked out, or covered by a layer of the same kind, is gone from the new file.
 - An inversion that merges with paint becomes the pixels that it gave, so it won't invert lettering
-  that's moved there later.
+  that's moved there later. On bare paper they're black, or white where two inversions cancel.
 - When an isolated group is dissolved, its inversions lose the parts that had no paint beneath them in
   the group, except where such a part cancels an inversion that would get out. No other part is cut,
   and no inversion is added, to get rid of a group.

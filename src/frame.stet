@@ -1,6 +1,6 @@
 // Where a stack of layers is in its page, which decides how much of it can be seen.
 import ./bitmap { Bitmap, Point }
-import ./meaning { Effect, is_inside, seen_on }
+import ./meaning { Trace, is_inside, seen_on }
 import ./page { Base, Blend, base_of }
 import ./sheet { clipped }
 
@@ -9,8 +9,17 @@ pub data Frame {
   window: Bitmap? = none,  // The masks of the groups around the stack hide all that's outside this.
 }
 
-pub spec fn Frame.seen(self, effect: Effect, p: Point) -> Effect {
-  if is_inside(@window, p) { seen_on(@base, effect) } else { :clear }
+// Says whether a pixel of some new layers can stand for the old ones'. White isn't clear, even on
+// paper, which only becomes paint where an inversion was.
+pub spec fn Frame.keeps(self, p: Point, after: Trace, before: Trace) -> Bool {
+  if not is_inside(@window, p) { return true }
+  if after.has_inversion and not before.has_inversion { return false }
+  if @base != :paper {
+    return seen_on(@base, after.effect) == seen_on(@base, before.effect)
+  }
+
+  after.effect == before.effect
+    or (before.has_inversion and after.effect == seen_on(:paper, before.effect))
 }
 
 // Returns the frame of the layers in a group that stands in this one.

@@ -83,6 +83,41 @@ pub spec fn seen_on(base: Base, effect: Effect) -> Effect {
   }
 }
 
+// Says whether any shown inversion covers a pixel, whatever then becomes of it.
+pub spec fn has_inversion(layers: [Layer], view: View, p: Point) -> Bool {
+  if layers.size == 0 { return false }
+  top = layers.size - 1
+  has_inversion(layers[..top], view, p) or layer_has_inversion(layers[top], view, p)
+}
+
+pub spec fn layer_has_inversion(layer: Layer, view: View, p: Point) -> Bool {
+  if not is_inside(layer.mask, p) { return false }
+  match layer.content {
+    :drawing(role, marks) => is_shown(role, view) and marks_effect(marks, p) == :invert
+    :group(_, layers) => has_inversion(layers, view, p)
+  }
+}
+
+// All that the reducer has to keep of one pixel of some layers.
+pub data Trace { effect: Effect, has_inversion: Bool }
+
+pub spec fn Trace.then(self, upper: Trace) -> Trace {
+  Trace { effect: @effect.then(upper.effect), has_inversion: @has_inversion or upper.has_inversion }
+}
+
+// It has the same effect, and no new inversion.
+pub spec fn Trace.is_as_good_as(self, before: Trace) -> Bool {
+  @effect == before.effect and (before.has_inversion or not @has_inversion)
+}
+
+pub spec fn stack_trace(layers: [Layer], view: View, p: Point) -> Trace {
+  Trace { effect: stack_effect(layers, view, p), has_inversion: has_inversion(layers, view, p) }
+}
+
+pub spec fn layer_trace(layer: Layer, view: View, p: Point) -> Trace {
+  Trace { effect: layer_effect(layer, view, p), has_inversion: layer_has_inversion(layer, view, p) }
+}
+
 // Lists the drawings that have gone into a stack, from the bottom up, each with the role that it
 // has there.
 pub spec fn roster(layers: [Layer]) -> [(Text, Role)] {

@@ -2,7 +2,8 @@
 import ./bitmap { Bitmap, Point }
 import ./frame { Frame }
 import ./meaning {
-  Effect, is_inside, is_shown, layer_effect, layer_roster, marks_effect, seen_on, stack_effect,
+  Effect, Trace, is_inside, is_shown, layer_effect, layer_roster, layer_trace, marks_effect,
+  seen_on, stack_effect, stack_trace,
 }
 import ./page { Base, Layer, Marks, Paint, Role, View, view_of }
 import ./sheet { Sheet, clipped }
@@ -28,8 +29,13 @@ pub fn merge(frame: Frame, beneath: [Layer], lower: Layer, upper: Layer) -> Laye
   claim if succeeds {
     every view: View {
       every p: Point {
-        frame.seen(stack_effect(beneath, view, p).then(layer_effect(result, view, p)), p)
-          == frame.seen(stack_effect(beneath, view, p).then(pair_effect(lower, upper, view, p)), p)
+        frame.keeps(
+          p,
+          stack_trace(beneath, view, p).then(layer_trace(result, view, p)),
+          stack_trace(beneath, view, p)
+            .then(layer_trace(lower, view, p))
+            .then(layer_trace(upper, view, p)),
+        )
       }
     }
   }
@@ -59,6 +65,8 @@ pub fn merge(frame: Frame, beneath: [Layer], lower: Layer, upper: Layer) -> Laye
 spec fn pair_effect(lower: Layer, upper: Layer, view: View, p: Point) -> Effect {
   layer_effect(lower, view, p).then(layer_effect(upper, view, p))
 }
+
+spec fn trace_of(effect: Effect) -> Trace { Trace { effect, has_inversion: effect == :invert } }
 
 spec fn is_in_the_way(
   obstacle: Obstacle,
@@ -125,8 +133,11 @@ fn combined(frame: Frame, beneath: [Layer], role: Role, both: Sheet) -> Marks fa
     every view: View {
       every p: Point {
         if is_shown(role, view) {
-          frame.seen(stack_effect(beneath, view, p).then(marks_effect(result, p)), p)
-            == frame.seen(stack_effect(beneath, view, p).then(both.at(p)), p)
+          frame.keeps(
+            p,
+            stack_trace(beneath, view, p).then(trace_of(marks_effect(result, p))),
+            stack_trace(beneath, view, p).then(trace_of(both.at(p))),
+          )
         }
       }
     }
@@ -138,7 +149,7 @@ fn combined(frame: Frame, beneath: [Layer], role: Role, both: Sheet) -> Marks fa
 
   inverted = clipped(both.inversions(), frame.window)
   if inverted.is_empty() { return :paint(both.paint) }
-  if clipped(both.paint.opaque, frame.window).sample() is none { return :invert(both.inverted) }
+  if clipped(both.paint.opaque, frame.window).sample() is none { return :invert(both.inversions()) }
 
   var painted = backdrop(frame.base, beneath, view_of(role), inverted)
   with_both_roles = backdrop(frame.base, beneath, :everything, inverted)

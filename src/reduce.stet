@@ -2,7 +2,9 @@
 import ./bitmap { Point }
 import ./budget { Budget }
 import ./frame { Frame }
-import ./meaning { is_black, is_inside, layer_effect, layer_roster, roster, seen_on, stack_effect }
+import ./meaning {
+  has_inversion, is_black, is_inside, layer_roster, layer_trace, roster, stack_effect, stack_trace,
+}
 import ./page { Layer, Page, View, count_layers }
 import ./page_file
 
@@ -19,6 +21,16 @@ pub fn reduce(page: Page, max_bytes: Size) -> Reduction {
     every p: Point { is_black(result.page, view, p) == is_black(page, view, p) }
   }
 
+  // White and clear stay apart too, so a balloon keeps its fill and a word its outline, and neither
+  // gains any. The exception is bare paper that an inversion reaches.
+  claim every view: View {
+    every p: Point {
+      if stack_effect(page.layers, view, p).is_opaque() or not has_inversion(page.layers, view, p) {
+        stack_effect(result.page.layers, view, p) == stack_effect(page.layers, view, p)
+      }
+    }
+  }
+
   // Every drawing is still named, in its order, and in a layer of its own role.
   claim roster(result.page.layers) == roster(page.layers)
 
@@ -33,20 +45,20 @@ pub fn reduce(page: Page, max_bytes: Size) -> Reduction {
 }
 
 pub fn reduce_within(take budget: Budget, page: Page) -> Reduction {
+  paper = Frame { base: :paper }
   var layers = copy page.layers
   loop {
     invariant roster(layers) == roster(page.layers)
     invariant every view: View {
       every p: Point {
-        seen_on(:paper, stack_effect(layers, view, p))
-          == seen_on(:paper, stack_effect(page.layers, view, p))
+        paper.keeps(p, stack_trace(layers, view, p), stack_trace(page.layers, view, p))
       }
     }
 
     // Bytes that are saved higher up can pay for a step that was refused, so that takes another
     // pass.
     count = count_layers(layers)
-    layers = reduce_stack(edit budget, Frame { base: :paper }, layers)
+    layers = reduce_stack(edit budget, paper, layers)
     if budget.spare_bytes is none or count_layers(layers) == count { break }
   }
 
@@ -57,7 +69,7 @@ fn reduce_stack(edit budget: Budget, frame: Frame, layers: [Layer]) -> List<Laye
   claim roster(result) == roster(layers)
   claim every view: View {
     every p: Point {
-      frame.seen(stack_effect(result, view, p), p) == frame.seen(stack_effect(layers, view, p), p)
+      frame.keeps(p, stack_trace(result, view, p), stack_trace(layers, view, p))
     }
   }
 
@@ -74,7 +86,7 @@ fn reduce_inside(edit budget: Budget, frame: Frame, layer: Layer) -> Layer {
   claim every view: View {
     every p: Point {
       if is_inside(frame.window, p) {
-        layer_effect(result, view, p) == layer_effect(layer, view, p)
+        layer_trace(result, view, p).is_as_good_as(layer_trace(layer, view, p))
       }
     }
   }
@@ -93,8 +105,11 @@ fn place(edit budget: Budget, frame: Frame, edit stack: List<Layer>, layer: Laye
   claim roster(stack) == roster(old stack) + layer_roster(layer)
   claim every view: View {
     every p: Point {
-      frame.seen(stack_effect(stack, view, p), p)
-        == frame.seen(stack_effect(old stack, view, p).then(layer_effect(layer, view, p)), p)
+      frame.keeps(
+        p,
+        stack_trace(stack, view, p),
+        stack_trace(old stack, view, p).then(layer_trace(layer, view, p)),
+      )
     }
   }
 
@@ -104,9 +119,10 @@ fn place(edit budget: Budget, frame: Frame, edit stack: List<Layer>, layer: Laye
     invariant roster(stack) == roster(old stack) + roster(freed[..at])
     invariant every view: View {
       every p: Point {
-        frame.seen(stack_effect(stack, view, p), p) == frame.seen(
-          stack_effect(old stack, view, p).then(stack_effect(freed[..at], view, p)),
+        frame.keeps(
           p,
+          stack_trace(stack, view, p),
+          stack_trace(old stack, view, p).then(stack_trace(freed[..at], view, p)),
         )
       }
     }
@@ -121,8 +137,11 @@ fn merge_down(edit budget: Budget, frame: Frame, edit stack: List<Layer>, layer:
   claim roster(stack) == roster(old stack) + layer_roster(layer)
   claim every view: View {
     every p: Point {
-      frame.seen(stack_effect(stack, view, p), p)
-        == frame.seen(stack_effect(old stack, view, p).then(layer_effect(layer, view, p)), p)
+      frame.keeps(
+        p,
+        stack_trace(stack, view, p),
+        stack_trace(old stack, view, p).then(layer_trace(layer, view, p)),
+      )
     }
   }
 
@@ -131,8 +150,11 @@ fn merge_down(edit budget: Budget, frame: Frame, edit stack: List<Layer>, layer:
     invariant roster(stack) + layer_roster(top) == roster(old stack) + layer_roster(layer)
     invariant every view: View {
       every p: Point {
-        frame.seen(stack_effect(stack, view, p).then(layer_effect(top, view, p)), p)
-          == frame.seen(stack_effect(old stack, view, p).then(layer_effect(layer, view, p)), p)
+        frame.keeps(
+          p,
+          stack_trace(stack, view, p).then(layer_trace(top, view, p)),
+          stack_trace(old stack, view, p).then(layer_trace(layer, view, p)),
+        )
       }
     }
 

@@ -1,5 +1,8 @@
+import ./bitmap { Point }
 import ./page { Role }
-import ./sample_pages { Limit, Spread, broad_page, random_page, slow_render, strip_page }
+import ./sample_pages {
+  Limit, Spread, broad_page, busy_points, composed, random_page, slow_render, strip_page,
+}
 import ./sketch
 
 fn names_left(lines: Str) -> List<Text> {
@@ -40,6 +43,37 @@ expect names_left("") == []
 test "every pixel stays the same" (seed: u32, view: View, limit: Limit) {
   sample = random_page(seed)
   expect slow_render(reduce_within(limit.budget, sample).page, view) == slow_render(sample, view)
+}
+
+fn meets_inversion(layers: [Layer], view: View, p: Point) -> Bool {
+  layers.any(layer => match layer.content {
+    :drawing(_, :invert(_)) => composed([layer], view, p, :white) == :black
+    :drawing(_, _) => false
+    :group(_, inner) => meets_inversion(inner, view, p)
+  })
+}
+
+test "white stays white and clear stays clear, unless an inversion reaches bare paper" (
+  seed: u32,
+  view: View,
+  limit: Limit,
+) {
+  sample = random_page(seed)
+  reduced = reduce_within(limit.budget, sample).page
+  for p in busy_points() {
+    before = composed(sample.layers, view, p, :clear)
+    if before != :clear or not meets_inversion(sample.layers, view, p) {
+      expect composed(reduced.layers, view, p, :clear) == before
+    }
+  }
+}
+
+test "a balloon on bare paper keeps its fill, and gains none around it" {
+  word = "paint Word lettering; white rect 5 0 2 1; black rect 3 0 1 1;"
+  boom = "invert Boom lettering; area rect 0 0 1 1"
+  expected = "paint a lettering; white rect 2 0 5 1; black rect 3 0 1 1; black rect 0 0 1 1"
+  expect reduce_own(strip_page(balloon + word + boom)).page.layers.map(layer => layer.content)
+    == [strip_page(expected).layers[0].content]
 }
 
 // Lists each drawing that has gone into these layers, with the role that it has there.

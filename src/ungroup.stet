@@ -4,7 +4,8 @@ part proofs/ungroup
 import ./bitmap { Bitmap, Point }
 import ./frame { Frame }
 import ./meaning {
-  Effect, is_inside, layer_effect, layer_roster, marks_effect, roster, stack_effect,
+  Effect, is_inside, layer_effect, has_inversion, layer_has_inversion, layer_roster, layer_trace,
+  marks_effect, roster, stack_effect, stack_trace,
 }
 import ./page { Layer, Marks, Paint, Role, View, view_of }
 import ./sheet { clipped }
@@ -18,7 +19,7 @@ pub fn ungroup(frame: Frame, group: Layer) -> List<Layer> fails Confines {
     every view: View {
       every p: Point {
         if is_inside(frame.window, p) {
-          stack_effect(result, view, p) == layer_effect(group, view, p)
+          stack_trace(result, view, p).is_as_good_as(layer_trace(group, view, p))
         }
       }
     }
@@ -71,7 +72,7 @@ fn escaping(layers: [Layer], role: Role, window: Bitmap?) -> Bitmap {
 // In an isolated group, an inversion does nothing where no layer beneath it is opaque. Cutting that
 // part away keeps it from reaching the page once the group is gone. Nothing is cut in `spared`.
 fn without_idle_inversions(layers: [Layer], spared: Bitmap) -> List<Layer> {
-  claim roster(result) == roster(layers)
+  claim roster(result) == roster(layers) and adds_no_inversion(result, layers)
   claim every view: View {
     every p: Point {
       stack_effect(result, view, p) == trimmed_effect(layers, spared.has(p), view, p)
@@ -80,7 +81,7 @@ fn without_idle_inversions(layers: [Layer], spared: Bitmap) -> List<Layer> {
 
   var trimmed = List<Layer>(), kept = copy spared
   for at, layer in layers {
-    invariant roster(trimmed) == roster(layers[..at])
+    invariant roster(trimmed) == roster(layers[..at]) and adds_no_inversion(trimmed, layers[..at])
     invariant every p: Point {
       kept.has(p) == (spared.has(p) or stack_effect(layers[..at], :everything, p).is_opaque())
     }
@@ -124,8 +125,22 @@ spec fn trimmed_layer_effect(layer: Layer, is_kept: Bool, view: View, p: Point) 
   }
 }
 
+spec fn adds_no_inversion(after: [Layer], before: [Layer]) -> Bool {
+  every view: View {
+    every p: Point {
+      has_inversion(before, view, p) or not has_inversion(after, view, p)
+    }
+  }
+}
+
 fn cut_all(layers: [Layer], mask: Bitmap?) -> List<Layer> {
   claim roster(result) == roster(layers)
+  claim every view: View {
+    every p: Point {
+      has_inversion(result, view, p) == (is_inside(mask, p) and has_inversion(layers, view, p))
+    }
+  }
+
   claim every view: View {
     every p: Point {
       stack_effect(result, view, p)
@@ -143,6 +158,12 @@ fn cut_all(layers: [Layer], mask: Bitmap?) -> List<Layer> {
 // Returns the part of a layer that's inside an area.
 fn cut(layer: Layer, area: Bitmap) -> Layer {
   claim result.role() == layer.role() and layer_roster(result) == layer_roster(layer)
+  claim every view: View {
+    every p: Point {
+      layer_has_inversion(result, view, p) == (area.has(p) and layer_has_inversion(layer, view, p))
+    }
+  }
+
   claim every view: View {
     every p: Point {
       layer_effect(result, view, p)
