@@ -2,12 +2,20 @@
 import ./frame { Frame }
 import ./merge { merge }
 import ./page { Layer }
-import ./page_file { size_of }
+import ./page_file { layer_weight, size_of, weight }
 import ./ungroup { ungroup }
 
 // The bytes that earlier steps have saved, and later ones may spend. None means that there's no
 // limit.
 pub data Budget { spare_bytes: Size? }
+
+// Says whether this is what's left of an earlier budget, once the layers have gained these bytes.
+pub spec fn Budget.has_paid(self, earlier: Budget, extra_bytes: Int) -> Bool {
+  match earlier.spare_bytes {
+    some(had) => @spare_bytes is some(spare) and spare == had - extra_bytes
+    none => @spare_bytes is none
+  }
+}
 
 pub data Heavier { extra_bytes: Int }
 
@@ -18,6 +26,12 @@ pub fn Budget.merge(
   lower: Layer,
   upper: Layer,
 ) -> Layer {
+  claim if succeeds {
+    @has_paid(old self, layer_weight(result) - layer_weight(lower) - layer_weight(upper))
+  } else {
+    self == old self
+  }
+
   merged = merge(frame, beneath, lower, upper)
   if edit @spare_bytes is some(spare) {
     spend(edit spare, size_of(merged) - size_of(lower) - size_of(upper))
@@ -28,6 +42,11 @@ pub fn Budget.merge(
 
 pub fn Budget.ungroup(edit self, frame: Frame, group: Layer) -> List<Layer> {
   require group.content is :group(_, _)
+  claim if succeeds {
+    @has_paid(old self, weight(result) - layer_weight(group))
+  } else {
+    self == old self
+  }
 
   freed = ungroup(frame, group)
   if edit @spare_bytes is some(spare) { spend(edit spare, freed.sum(size_of) - size_of(group)) }

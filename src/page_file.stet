@@ -3,7 +3,7 @@ import crc
 import cursor { Cursor }
 import leb128
 import ./bitmap { Bitmap, Spot, TileIndex }
-import ./page { Content, Extent, Ink, Layer, Page, Paint, Role, Tone }
+import ./page { Blend, Content, Extent, Ink, Layer, Marks, Page, Paint, Role, Tone }
 import ./pattern { Pattern, PatternRows, Period }
 import ./tile { Rows, Tile }
 
@@ -25,7 +25,12 @@ const isolated_flag: u8 = 2
 const new_tile = 0
 const solid_tile = 1
 
+// The magic, the width and height, the end of the layers and the checksum.
+const empty_page_size = 13
+
 pub fn encode(page: Page) -> List<u8> {
+  claim result.size == empty_page_size + weight(page.layers)
+
   var out = copy magic.bytes
   out.put_le16(page.width)
   out.put_le16(page.height)
@@ -36,54 +41,103 @@ pub fn encode(page: Page) -> List<u8> {
 
 // Returns the bytes that a layer takes in a file, which don't depend on the other layers.
 pub fn size_of(layer: Layer) -> Size {
+  claim result == layer_weight(layer)
+
   var out = List<u8>()
   put_layer(edit out, layer)
   out.size
 }
 
+pub spec fn weight(layers: [Layer]) -> Int { layers.sum(layer => layer_weight(layer)) }
+
+pub spec fn layer_weight(layer: Layer) -> Int {
+  match layer.content {
+    :drawing(role, marks) => drawing_size(layer, role, marks) else 0
+    :group(blend, layers) => (group_start_size(layer.name, layer.merged_names, layer.mask, blend)
+        else 0)
+      + weight(layers)
+      + 1
+  }
+}
+
+// These two are optional because a proof doesn't know that writing ends before memory does.
+fn drawing_size(layer: Layer, role: Role, marks: Marks) -> Size? {
+  drawing_bytes(layer, role, marks).size
+}
+
+fn group_start_size(name: Text, merged_names: List<Text>, mask: Bitmap?, blend: Blend) -> Size? {
+  group_start(name, merged_names, mask, blend).size
+}
+
 fn put_layers(edit out: List<u8>, layers: [Layer]) {
+  claim out.size == old out.size + weight(layers) + 1
+
   for layer in layers { put_layer(edit out, layer) }
   out.push(end_of_layers)
 }
 
-fn kind_and_flag(content: Content) -> (u8, u8) {
-  match content {
-    :drawing(role, marks) => {
-      kind = match marks {
-        :paint(_) => paint_kind
-        :tone(_, _) => tone_kind
-        :invert(_) => invert_kind
-      }
+fn put_layer(edit out: List<u8>, layer: Layer) {
+  claim out.size == old out.size + layer_weight(layer)
 
-      (kind, if role == :lettering { lettering_flag } else { 0 })
+  match layer.content {
+    :drawing(role, marks) => out.extend(drawing_bytes(layer, role, marks))
+    :group(blend, layers) => {
+      out.extend(group_start(layer.name, layer.merged_names, layer.mask, blend))
+      put_layers(edit out, layers)
     }
-    :group(blend, _) => (group_kind, if blend == :isolated { isolated_flag } else { 0 })
   }
 }
 
-fn put_layer(edit out: List<u8>, layer: Layer) {
-  (kind, flag) = kind_and_flag(layer.content)
-  out.push(kind)
-  out.push(if layer.mask is none { flag } else { flag | mask_flag })
-  leb128.put(edit out, u64(1 + layer.merged_names.size))
-  cursor.put_length_prefixed(edit out, layer.name)
-  for name in layer.merged_names { cursor.put_length_prefixed(edit out, name) }
+// Returns all of a group's bytes that come before its layers.
+fn group_start(name: Text, merged_names: List<Text>, mask: Bitmap?, blend: Blend) -> List<u8> {
+  var out: List<u8> = [
+    group_kind,
+    flag_byte(mask, if blend == :isolated { isolated_flag } else { 0 }),
+  ]
+  put_names(edit out, name, merged_names)
+  var codes = Map<Rows, Size>()
+  if mask is some(area) { put_bitmap(edit out, area, edit codes) }
+  out
+}
 
+fn drawing_bytes(layer: Layer, role: Role, marks: Marks) -> List<u8> {
+  var out: List<u8> = [
+    kind_of(marks),
+    flag_byte(layer.mask, if role == :lettering { lettering_flag } else { 0 }),
+  ]
+  put_names(edit out, layer.name, layer.merged_names)
   var codes = Map<Rows, Size>()
   if layer.mask is some(mask) { put_bitmap(edit out, mask, edit codes) }
-  match layer.content {
-    :drawing(_, :paint(paint)) => {
+  match marks {
+    :paint(paint) => {
       put_bitmap(edit out, paint.opaque, edit codes)
       put_bitmap(edit out, paint.black, edit codes)
     }
-    :drawing(_, :tone(tone, area)) => {
+    :tone(tone, area) => {
       out.extend([u8(tone.ink == :black), u8(tone.pattern.width), u8(tone.pattern.rows.size)])
       for row in tone.pattern.rows { leb128.put(edit out, row) }
       put_bitmap(edit out, area, edit codes)
     }
-    :drawing(_, :invert(area)) => put_bitmap(edit out, area, edit codes)
-    :group(_, layers) => put_layers(edit out, layers)
+    :invert(area) => put_bitmap(edit out, area, edit codes)
   }
+
+  out
+}
+
+table kind_of(marks: Marks) -> u8 {
+  :paint(_)   => paint_kind
+  :tone(_, _) => tone_kind
+  :invert(_)  => invert_kind
+}
+
+fn flag_byte(mask: Bitmap?, others: u8) -> u8 {
+  if mask is none { others } else { others | mask_flag }
+}
+
+fn put_names(edit out: List<u8>, name: Str, merged_names: [Text]) {
+  leb128.put(edit out, u64(1 + merged_names.size))
+  cursor.put_length_prefixed(edit out, name)
+  for merged in merged_names { cursor.put_length_prefixed(edit out, merged) }
 }
 
 // `codes` has the tiles that this layer has written so far.

@@ -6,7 +6,7 @@ import ./meaning {
   has_inversion, is_black, is_inside, layer_roster, layer_trace, roster, stack_effect, stack_trace,
 }
 import ./page { Layer, Page, View, count_layers }
-import ./page_file
+import ./page_file { layer_weight, weight }
 
 pub data Reduction { page: Page, budget: Budget }
 
@@ -35,6 +35,7 @@ pub fn reduce(page: Page, max_bytes: Size) -> Reduction {
   claim roster(result.page.layers) == roster(page.layers)
 
   claim result.page.width == page.width and result.page.height == page.height
+  claim page_file.encode(result.page).size <= max_bytes
 
   fullest = reduce_within(Budget { spare_bytes: none }, page)
   if page_file.encode(fullest.page).size <= max_bytes { return fullest }
@@ -45,9 +46,12 @@ pub fn reduce(page: Page, max_bytes: Size) -> Reduction {
 }
 
 pub fn reduce_within(take budget: Budget, page: Page) -> Reduction {
+  claim result.budget.has_paid(old budget, weight(result.page.layers) - weight(page.layers))
+
   paper = Frame { base: :paper }
   var layers = copy page.layers
   loop {
+    invariant budget.has_paid(old budget, weight(layers) - weight(page.layers))
     invariant roster(layers) == roster(page.layers)
     invariant every view: View {
       every p: Point {
@@ -66,6 +70,7 @@ pub fn reduce_within(take budget: Budget, page: Page) -> Reduction {
 }
 
 fn reduce_stack(edit budget: Budget, frame: Frame, layers: [Layer]) -> List<Layer> {
+  claim budget.has_paid(old budget, weight(result) - weight(layers))
   claim roster(result) == roster(layers)
   claim every view: View {
     every p: Point {
@@ -74,7 +79,16 @@ fn reduce_stack(edit budget: Budget, frame: Frame, layers: [Layer]) -> List<Laye
   }
 
   var stack = List<Layer>()
-  for layer in layers {
+  for at, layer in layers {
+    invariant every view: View {
+      every p: Point {
+        frame.keeps(p, stack_trace(stack, view, p), stack_trace(layers[..at], view, p))
+      }
+    }
+
+    invariant roster(stack) == roster(layers[..at])
+    invariant budget.has_paid(old budget, weight(stack) - weight(layers[..at]))
+
     place(edit budget, frame, edit stack, reduce_inside(edit budget, frame, layer))
   }
 
@@ -82,6 +96,7 @@ fn reduce_stack(edit budget: Budget, frame: Frame, layers: [Layer]) -> List<Laye
 }
 
 fn reduce_inside(edit budget: Budget, frame: Frame, layer: Layer) -> Layer {
+  claim budget.has_paid(old budget, layer_weight(result) - layer_weight(layer))
   claim layer_roster(result) == layer_roster(layer)
   claim every view: View {
     every p: Point {
@@ -102,6 +117,7 @@ fn reduce_inside(edit budget: Budget, frame: Frame, layer: Layer) -> Layer {
 
 // Puts a layer on the stack, or if it's a group that can go, each of its layers.
 fn place(edit budget: Budget, frame: Frame, edit stack: List<Layer>, layer: Layer) {
+  claim budget.has_paid(old budget, weight(stack) - weight(old stack) - layer_weight(layer))
   claim roster(stack) == roster(old stack) + layer_roster(layer)
   claim every view: View {
     every p: Point {
@@ -116,6 +132,10 @@ fn place(edit budget: Budget, frame: Frame, edit stack: List<Layer>, layer: Laye
   if layer.content is not :group(_, _) { return merge_down(edit budget, frame, edit stack, layer) }
   freed = budget.ungroup(frame, layer) catch _ { return stack.push(layer) }
   for at, inner in freed {
+    invariant budget.has_paid(
+      old budget,
+      weight(stack) + weight(freed[at..]) - weight(old stack) - layer_weight(layer),
+    )
     invariant roster(stack) == roster(old stack) + roster(freed[..at])
     invariant every view: View {
       every p: Point {
@@ -134,6 +154,7 @@ fn place(edit budget: Budget, frame: Frame, edit stack: List<Layer>, layer: Laye
 // A merge can clear the way for one below it, as when paint covers an inversion, so this goes on
 // down until something prevents one.
 fn merge_down(edit budget: Budget, frame: Frame, edit stack: List<Layer>, layer: Layer) {
+  claim budget.has_paid(old budget, weight(stack) - weight(old stack) - layer_weight(layer))
   claim roster(stack) == roster(old stack) + layer_roster(layer)
   claim every view: View {
     every p: Point {
@@ -147,6 +168,10 @@ fn merge_down(edit budget: Budget, frame: Frame, edit stack: List<Layer>, layer:
 
   var top = copy layer
   while not stack.is_empty() {
+    invariant budget.has_paid(
+      old budget,
+      weight(stack) + layer_weight(top) - weight(old stack) - layer_weight(layer),
+    )
     invariant roster(stack) + layer_roster(top) == roster(old stack) + layer_roster(layer)
     invariant every view: View {
       every p: Point {
