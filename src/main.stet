@@ -10,8 +10,12 @@ import ./report { Totals, report }
 import ./sheet
 import ./sketch
 
-// A file is only ever written by `save`, and only once it's known not to be the input.
-claim never uses files except [files.read, save]
+// A file is only ever changed by saving it, and only once it's known not to be one that was read.
+claim never uses files except [files.read, io.save]
+
+claim before io.save(path, _, _) {
+  every io.read(input, _) returned _ { io.is_same_file(input, path) returned false }
+}
 
 // Merges the layers of a manga page wherever the picture stays the same.
 data Options { command: Command }
@@ -57,6 +61,15 @@ fn save(input: cli.File, output: cli.File, bytes: [u8]) {
 }
 
 fn reduce_file(input: cli.File, output: cli.File) {
+  // What's saved is no heavier than the bytes that were read, and reads back as their page,
+  // reduced.
+  claim before io.save(_, saved, _) {
+    last io.read(path, _) returned contents
+      and path == input.path()
+      and saved.size <= contents.size
+      and page_file.decode(saved) == reduce(page_file.decode(contents), contents.size).page
+  }
+
   bytes = read(input)
   original = decode(input, bytes)
   reduction = reduce(original, bytes.size)
