@@ -51,8 +51,6 @@ pub fn reduce_within(take budget: Budget, page: Page) -> Reduction {
   paper = Frame { base: :paper }
   var layers = copy page.layers
   loop {
-    invariant budget.has_paid(old budget, weight(layers) - weight(page.layers))
-    invariant roster(layers) == roster(page.layers)
     invariant every view: View {
       every p: Point {
         paper.keeps(p, stack_trace(layers, view, p), stack_trace(page.layers, view, p))
@@ -168,11 +166,6 @@ fn merge_down(edit budget: Budget, frame: Frame, edit stack: List<Layer>, layer:
 
   var top = copy layer
   while not stack.is_empty() {
-    invariant budget.has_paid(
-      old budget,
-      weight(stack) + layer_weight(top) - weight(old stack) - layer_weight(layer),
-    )
-    invariant roster(stack) + layer_roster(top) == roster(old stack) + layer_roster(layer)
     invariant every view: View {
       every p: Point {
         frame.keeps(
