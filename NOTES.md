@@ -19,7 +19,7 @@
 1. With all lettering shown, the page has exactly the pixels that it had.
 2. With all lettering hidden, it has too, so drawing behind a speech balloon is kept.
 3. Lettering is never merged into artwork, nor artwork into lettering. Each keeps its own black, white
-   and clear pixels, except where an inversion reaches bare paper.
+   and clear pixels, except where it has an inversion and no paint.
 4. Neighbors are left apart only if something prevents their merge, and the report says what.
 5. The file that's written is never heavier than the one that was read.
 6. The artist's file is never changed, and a damaged one is refused, not half read.
