@@ -76,6 +76,15 @@ test "a balloon on bare paper keeps its fill, and gains none around it" {
     == [strip_page(expected).layers[0].content]
 }
 
+test "a word between two inversions isn't painted into the artwork beneath its group" {
+  flash = "invert Flash; area rect 0 0 8 1;"
+  word = "paint Word lettering; black cells 1 0 1 x.xx;"
+  sky = "paint Sky; white rect 0 0 8 1;"
+  reduced = reduce_own(strip_page("{sky} group Panel isolated; {flash} {word} {flash} end")).page
+  expect reduced.layers.map(layer => layer.content)
+    == strip_page("paint a; black rect 0 0 8 1; {word} {flash}").layers.map(layer => layer.content)
+}
+
 // Lists each drawing that has gone into these layers, with the role that it has there.
 fn roles_by_name(layers: [Layer]) -> List<(Text, Role)> {
   layers.flat_map(layer => match layer.content {
