@@ -19,7 +19,8 @@
 1. With all lettering shown, the page has exactly the pixels that it had.
 2. With all lettering hidden, it has too, so drawing behind a speech balloon is kept.
 3. Lettering is never merged into artwork, nor artwork into lettering. Each keeps its own black, white
-   and clear pixels, except where it has an inversion and no paint.
+   and clear pixels, except where it has an inversion and no paint. No layer of one kind takes on the
+   other kind's outline.
 4. Neighbors are left apart only if something prevents their merge, and the report says what.
 5. The file that's written is never heavier than the one that was read.
 6. The artist's file is never changed, and a damaged one is refused, not half read.
@@ -32,9 +33,9 @@
   tone. What was masked out, or covered by a layer of the same kind, is gone from the new file.
 - An inversion that merges with paint becomes the pixels that it gave, so it won't invert lettering
   that's moved there later. On bare paper they're black, or white where two inversions cancel.
-- When an isolated group is dissolved, its inversions lose the parts that had no paint beneath them in
-  the group, except where such a part cancels an inversion that would get out. No other part is cut,
-  and no inversion is added, to get rid of a group.
+- When an isolated group is dissolved, each pixel where one kind's inversions would get out is cut
+  from the lowest of them, if that has no paint beneath it in the group. Nothing else is cut, and no
+  inversion is added, to get rid of a group.
 - A merge is judged by the two layers, those beneath them and the masks of the groups around them. So
   what prevents it may be at a pixel that a higher layer covers, but never at one that's masked out.
 - A blank lettering layer is kept, and still separates the artwork on either side.

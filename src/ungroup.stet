@@ -4,8 +4,8 @@ part proofs/ungroup
 import ./bitmap { Bitmap, Point }
 import ./frame { Frame }
 import ./meaning {
-  Effect, is_inside, layer_effect, has_inversion, layer_has_inversion, layer_roster, layer_trace,
-  marks_effect, roster, stack_effect, stack_trace,
+  Effect, is_inside, is_shown, layer_effect, has_inversion, layer_has_inversion, layer_roster,
+  layer_trace, marks_effect, roster, stack_effect, stack_trace,
 }
 import ./page { Layer, Marks, Paint, Role, View, view_of }
 import ./sheet { clipped }
@@ -28,100 +28,150 @@ pub fn ungroup(frame: Frame, group: Layer) -> List<Layer> fails Confines {
   claim if succeeds { roster(result) == layer_roster(group) }
 
   // Only an isolated group stays, and only if an inversion would get out at the point and in the
-  // view that are named: both as its layers are, and with the idle inversions cut away.
+  // view that are named, and the role has no idle inversion there to cut away.
   claim if fails Confines { role, point } {
     group.content is :group(:isolated, inner)
       and is_inside(frame.window, point)
       and is_inside(group.mask, point)
       and stack_effect(inner, view_of(role), point) == :invert
-      and trimmed_effect(inner, false, view_of(role), point) == :invert
+      and not has_idle(inner, role, point)
   }
 
   :group(blend, layers) = group.content else panic("only a group is ungrouped")
   if blend == :pass_through { return cut_all(layers, group.mask) }
 
-  // Two inversions cancel, so cutting an idle one can let another out. There it's left whole.
-  trimmed = without_idle_inversions(layers, Bitmap())
   window = frame.inside(blend, group.mask).window
-  var spared = let_out_by_trimming(layers, trimmed, :artwork, window)
-  spared.add(let_out_by_trimming(layers, trimmed, :lettering, window))
-  prove every p: Point { trims_safely(layers, p) } by { stack_trims_safely(layers, p) }
-
-  cut_all(
-    if spared.is_empty() { trimmed } else { without_idle_inversions(layers, spared) },
-    group.mask,
-  )
+  prove every p: Point { views_agree(layers, p) } by { stack_views_agree(layers, p) }
+  cut_all(sealed(sealed(layers, :artwork, window), :lettering, window), group.mask)
 }
 
-// Fails if the layers let an inversion out there before they were trimmed too.
-fn let_out_by_trimming(layers: [Layer], trimmed: [Layer], role: Role, window: Bitmap?) -> Bitmap {
-  leak = escaping(trimmed, role, window)
-  if escaping(layers, role, leak).sample() is some(point) { fail Confines { role, point } }
-  leak
-}
-
-// Returns the pixels where these layers would invert what's beneath them, with one role shown.
-fn escaping(layers: [Layer], role: Role, window: Bitmap?) -> Bitmap {
-  claim every p: Point {
-    result.has(p) == (is_inside(window, p) and stack_effect(layers, view_of(role), p) == :invert)
+// Keeps one role's inversions from getting out of an isolated group's layers. Where they get out
+// depends only on that role's layers, so what's cut never has the other role's outline.
+fn sealed(layers: [Layer], role: Role, window: Bitmap?) -> List<Layer> fails Confines {
+  claim if succeeds {
+    roster(result) == roster(layers) and adds_no_inversion(result, layers)
   }
 
-  sheet.of_stack(layers, view_of(role), window).inversions()
-}
-
-// In an isolated group, an inversion does nothing where no layer beneath it is opaque. Cutting that
-// part away keeps it from reaching the page once the group is gone. Nothing is cut in `spared`.
-fn without_idle_inversions(layers: [Layer], spared: Bitmap) -> List<Layer> {
-  claim roster(result) == roster(layers) and adds_no_inversion(result, layers)
-  claim every view: View {
+  claim if succeeds {
     every p: Point {
-      stack_effect(result, view, p) == trimmed_effect(layers, spared.has(p), view, p)
+      is_trimmed(result, layers, role, is_inside(window, p) and gets_out(layers, role, p), p)
     }
   }
 
-  var trimmed = List<Layer>(), kept = copy spared
-  for at, layer in layers {
-    invariant roster(trimmed) == roster(layers[..at]) and adds_no_inversion(trimmed, layers[..at])
-    invariant every p: Point {
-      kept.has(p) == (spared.has(p) or stack_effect(layers[..at], :everything, p).is_opaque())
-    }
-
-    invariant every view: View {
-      every p: Point {
-        stack_effect(trimmed, view, p) == trimmed_effect(layers[..at], spared.has(p), view, p)
-      }
-    }
-
-    trimmed.push(match layer.content {
-      :drawing(_, :invert(_)) => cut(layer, kept)
-      :group(:pass_through, inner) => {
-        Layer { ..layer, content: :group(:pass_through, without_idle_inversions(inner, kept)) }
-      }
-      else => layer
-    })
-
-    kept.add(sheet.of_layer(layer, :everything).paint.opaque)
+  claim if fails Confines(leak) {
+    leak.role == role
+      and is_inside(window, leak.point)
+      and gets_out(layers, role, leak.point)
+      and not has_idle(layers, role, leak.point)
   }
 
+  var escaping = sheet.of_stack(layers, view_of(role), window).inversions()
+  (trimmed, cut_away) = trim_stack(layers, role, escaping)
+  escaping.remove(cut_away)
+  if escaping.sample() is some(point) { fail Confines { role, point } }
   trimmed
 }
 
-// What a stack does without the inversions that have no paint beneath them, unless those are
-// spared.
-spec fn trimmed_effect(layers: [Layer], is_spared: Bool, view: View, p: Point) -> Effect {
-  if layers.size == 0 { return :clear }
-  top = layers.size - 1
-  is_kept = is_spared or stack_effect(layers[..top], :everything, p).is_opaque()
-  trimmed_effect(layers[..top], is_spared, view, p)
-    .then(trimmed_layer_effect(layers[top], is_kept, view, p))
+spec fn gets_out(layers: [Layer], role: Role, p: Point) -> Bool {
+  stack_effect(layers, view_of(role), p) == :invert
 }
 
-spec fn trimmed_layer_effect(layer: Layer, is_kept: Bool, view: View, p: Point) -> Effect {
+// In an isolated group, an inversion is idle where no layer beneath it is opaque.
+spec fn has_idle(layers: [Layer], role: Role, p: Point) -> Bool {
+  if layers.size == 0 { return false }
+  top = layers.size - 1
+  has_idle(layers[..top], role, p)
+    or (not stack_effect(layers[..top], :everything, p).is_opaque()
+      and layer_has_idle(layers[top], role, p))
+}
+
+spec fn layer_has_idle(layer: Layer, role: Role, p: Point) -> Bool {
+  if not is_inside(layer.mask, p) { return false }
   match layer.content {
-    :drawing(_, :invert(_)) if not is_kept => :clear
-    :group(:pass_through, inner) if is_inside(layer.mask, p) =>
-      trimmed_effect(inner, is_kept, view, p)
-    else => layer_effect(layer, view, p)
+    :drawing(own, marks) => own == role and marks_effect(marks, p) == :invert
+    :group(blend, inner) => blend == :pass_through and has_idle(inner, role, p)
+  }
+}
+
+// Cutting away an idle inversion is like adding one more beneath all the layers.
+spec fn after_trim(effect: Effect, role: Role, is_cut: Bool, view: View) -> Effect {
+  if is_cut and is_shown(role, view) { Effect.invert.then(effect) } else { effect }
+}
+
+spec fn is_trimmed(after: [Layer], before: [Layer], role: Role, is_cut: Bool, p: Point) -> Bool {
+  has_effect = every view: View {
+    stack_effect(after, view, p) == after_trim(stack_effect(before, view, p), role, is_cut, view)
+  }
+
+  has_effect and every other: Role {
+    other == role or has_idle(after, other, p) == has_idle(before, other, p)
+  }
+}
+
+// Cuts each pixel of an area from the role's lowest inversion there, if that's idle. Returns the
+// layers, and the pixels that were cut.
+fn trim_stack(layers: [Layer], role: Role, area: Bitmap) -> (List<Layer>, Bitmap) {
+  claim roster(result.0) == roster(layers) and adds_no_inversion(result.0, layers)
+  claim every p: Point {
+    result.1.has(p) == (area.has(p) and has_idle(layers, role, p))
+  }
+
+  claim every p: Point { is_trimmed(result.0, layers, role, result.1.has(p), p) }
+
+  var trimmed = List<Layer>(), cut_away = Bitmap(), bare = copy area
+  for at, layer in layers {
+    invariant roster(trimmed) == roster(layers[..at]) and adds_no_inversion(trimmed, layers[..at])
+    invariant every p: Point {
+      cut_away.has(p) == (area.has(p) and has_idle(layers[..at], role, p))
+        and bare.has(p)
+          == (area.has(p)
+            and not cut_away.has(p)
+            and not stack_effect(layers[..at], :everything, p).is_opaque())
+    }
+
+    invariant every p: Point { is_trimmed(trimmed, layers[..at], role, cut_away.has(p), p) }
+
+    prove every p: Point { views_agree(layers[..at], p) } by { stack_views_agree(layers[..at], p) }
+    (piece, gone) = trim_layer(layer, role, bare)
+    trimmed.push(piece)
+    cut_away.add(gone)
+    bare.remove(gone)
+    bare.remove(sheet.of_layer(layer, :everything, copy bare).paint.opaque)
+  }
+
+  (trimmed, cut_away)
+}
+
+fn trim_layer(layer: Layer, role: Role, area: Bitmap) -> (Layer, Bitmap) {
+  claim layer_roster(result.0) == layer_roster(layer)
+  claim every p: Point {
+    result.1.has(p) == (area.has(p) and layer_has_idle(layer, role, p))
+  }
+
+  claim every other: Role {
+    every p: Point {
+      other == role or layer_has_idle(result.0, other, p) == layer_has_idle(layer, other, p)
+    }
+  }
+
+  claim every view: View {
+    every p: Point {
+      layer_effect(result.0, view, p)
+          == after_trim(layer_effect(layer, view, p), role, result.1.has(p), view)
+        and (layer_has_inversion(layer, view, p) or not layer_has_inversion(result.0, view, p))
+    }
+  }
+
+  match layer.content {
+    :drawing(own, :invert(inverted)) if own == role => {
+      gone = clipped(inverted.intersection(area), layer.mask)
+      (Layer { ..layer, content: :drawing(role, :invert(inverted.mismatch(gone))) }, gone)
+    }
+    :group(:pass_through, inner) => {
+      (trimmed, gone) = trim_stack(inner, role, clipped(area, layer.mask))
+      (Layer { ..layer, content: :group(:pass_through, trimmed) }, gone)
+    }
+    else => (layer, Bitmap())
   }
 }
 

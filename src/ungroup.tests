@@ -27,11 +27,16 @@ test "a group stays if it's all that keeps an inversion in" {
 
 test "an empty group leaves nothing" { expect ungrouped("group g isolated; end").is_empty() }
 
-test "an idle inversion is kept where it cancels one that would get out" {
-  layers = "{flash} paint Word lettering; black rect 3 0 1 1; {flash}"
-  dot = "invert Flash; area rect 3 0 1 1;"
-  expect ungrouped("group g isolated; {layers} end")
-    == strip_page("{dot} paint Word lettering; black rect 3 0 1 1; {dot}").layers
+const word = "paint Word lettering; black rect 3 0 1 1;"
+
+test "two inversions that cancel are left whole" {
+  layers = "{flash} {word} {flash}"
+  expect ungrouped("group g isolated; {layers} end") == strip_page(layers).layers
+}
+
+test "of three, only the lowest is cut" {
+  expect ungrouped("group g isolated; {flash} {flash} {word} {flash} end")
+    == strip_page("invert Flash; {flash} {word} {flash}").layers
 }
 
 test "an idle inversion is cut inside a pass-through group too" {
@@ -48,18 +53,19 @@ fn layers_at(layers: [Layer], p: Point) -> List<Layer> {
   })
 }
 
-fn gets_out(layers: [Layer], view: View, p: Point) -> Bool {
+fn reaches_paper(layers: [Layer], view: View, p: Point) -> Bool {
   composed(layers, view, p, :clear) == :clear and composed(layers, view, p, :white) == :black
 }
 
-// An inversion gets out here, and still does if those beneath the lowest paint are left out.
+// An inversion gets out here, and none that's shown is beneath the lowest paint.
 fn needs_its_group(group: Layer, view: View, p: Point) -> Bool {
   :group(:isolated, inner) = group.content else return false
   layers = layers_at([Layer { ..group, content: :group(:pass_through, inner) }], p)
   lowest_paint = layers.find_where(layer => composed([layer], :everything, p, :clear) != :clear)
     else return false
 
-  gets_out(layers, view, p) and gets_out(layers[lowest_paint..], view, p)
+  reaches_paper(layers, view, p)
+    and not layers[..lowest_paint].any(layer => reaches_paper([layer], view, p))
 }
 
 fn expect_right_ungrouping(group: Layer, points: [Point]) {
