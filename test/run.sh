@@ -38,6 +38,18 @@ for output in moon.mlp link.mlp hard.mlp; do
 done
 cmp moon.mlp kept.mlp
 
+# The report is never printed into a page.
+expect_exit 2 "$PROGRAM" reduce moon.mlp /dev/stdout
+expect_text err 'the report would be printed into this page'
+[ ! -s out ]
+expect_exit 2 "$PROGRAM" reduce moon.mlp out
+expect_exit 2 sh -c '"$PROGRAM" reduce moon.mlp never.mlp >> hard.mlp'
+cmp moon.mlp kept.mlp
+"$PROGRAM" reduce moon.mlp /dev/stdout 2> err | cmp - /dev/null
+expect_text err 'the report would be printed into this page'
+"$PROGRAM" reduce moon.mlp /dev/null > /dev/null
+"$PROGRAM" render moon.mlp /dev/stdout --show lettering | cmp - before.png
+
 head -c 5000 moon.mlp > cut.mlp
 expect_exit 1 "$PROGRAM" reduce cut.mlp never.mlp
 expect_text err 'damaged or cut short'
