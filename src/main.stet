@@ -17,6 +17,15 @@ claim before io.save(path, _, _) {
   every io.read(input, _) returned _ { io.is_same_file(input, path) returned false }
 }
 
+// Printing could change a file too, so it's only done once standard output is known not to be a
+// file that was read or saved.
+claim never uses Stdout except [io.with_stdout, cli.read, cli.report]
+
+claim before io.with_stdout(_) {
+  (every io.read(input, _) returned _ { would_keep_prints(input) returned false })
+    and (every io.save(output, _, _) returned _ { would_keep_prints(output) returned false })
+}
+
 // Merges the layers of a manga page wherever the picture stays the same.
 data Options { command: Command }
 
@@ -58,6 +67,12 @@ fn save(input: cli.File, output: cli.File, bytes: [u8]) {
   }
 
   io.save(output.path(), bytes) catch e { fail Failure.write_failed("{e}") }
+}
+
+// Says whether what's printed would end up in this file or pipe. A terminal or /dev/null keeps
+// nothing.
+fn would_keep_prints(path: Path) -> Bool {
+  io.is_same_file(path, "/dev/stdout") and io.stat(path)?.kind != :char_device
 }
 
 fn reduce_file(input: cli.File, output: cli.File) {
