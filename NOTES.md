@@ -40,3 +40,5 @@
   what prevents it may be at a pixel that a higher layer covers, but never at one that's masked out.
 - A blank lettering layer is kept, and still separates the artwork on either side.
 - An existing output file is replaced. If nothing can be merged, the page is saved all the same.
+- `reduce` refuses, with exit code 2, if standard output is its page or its output, since the report
+  would damage that. So it can't send a page down a pipe by /dev/stdout, though `render` and `pack` can.

@@ -42,7 +42,7 @@ Options is cli.Cli { command as "COMMAND" }
 Render is cli.Cli { show as "--show" }
 
 // Each case holds the message for the user.
-type Failure = invalid_input(Text) | output_is_input(Text) | read_failed(Text) | write_failed(Text)
+type Failure = invalid_input(Text) | same_file(Text) | read_failed(Text) | write_failed(Text)
 
 fn read(file: cli.File) -> List<u8> {
   io.read(file.path()) catch e { fail Failure.read_failed("{e}") }
@@ -63,7 +63,7 @@ fn save(input: cli.File, output: cli.File, bytes: [u8]) {
   }
 
   if is_input {
-    fail Failure.output_is_input("{output.path()}: the output would replace the input")
+    fail Failure.same_file("{output.path()}: the output would replace the input")
   }
 
   io.save(output.path(), bytes) catch e { fail Failure.write_failed("{e}") }
@@ -73,6 +73,13 @@ fn save(input: cli.File, output: cli.File, bytes: [u8]) {
 // nothing.
 fn would_keep_prints(path: Path) -> Bool {
   io.is_same_file(path, "/dev/stdout") and io.stat(path)?.kind != :char_device
+}
+
+fn refuse_printing_into(page: cli.File) {
+  is_printed_into = would_keep_prints(page.path()) catch e { fail Failure.write_failed("{e}") }
+  if is_printed_into {
+    fail Failure.same_file("{page.path()}: the report would be printed into this page")
+  }
 }
 
 fn reduce_file(input: cli.File, output: cli.File) {
@@ -87,6 +94,9 @@ fn reduce_file(input: cli.File, output: cli.File) {
 
   bytes = read(input)
   original = decode(input, bytes)
+  refuse_printing_into(input)
+  refuse_printing_into(output)
+
   reduction = reduce(original, bytes.size)
   lighter = page_file.encode(reduction.page)
 
@@ -137,7 +147,7 @@ fn main() -> u8 {
   run(options.command) catch failure {
     return match failure {
       :invalid_input(message) => report_error(1, message)
-      :output_is_input(message) | :read_failed(message) => report_error(2, message)
+      :same_file(message) | :read_failed(message) => report_error(2, message)
       :write_failed(message) => report_error(3, message)
     }
   }
