@@ -14,3 +14,11 @@ test "no shape leaves the page" (shape: Shape) {
   pixels = shape.pixels(70, 9)
   expect pixels.intersection(Shape.rect(at(0, 0), 70, 9).pixels(70, 9)) == pixels
 }
+
+test "two triangles that share a diagonal are straight, and leave no hole between them" {
+  lower = Shape.polygon([at(0, 0), at(100, 100), at(0, 100)]).pixels(100, 100)
+  upper = Shape.polygon([at(0, 0), at(100, 0), at(100, 100)]).pixels(100, 100)
+  expect lower.mismatch(upper) == Shape.rect(at(0, 0), 100, 100).pixels(100, 100)
+  expect drawing_of(lower, 100, 100).split('/').map(row => row.count("x"))
+    == List.filled_by(100, y => y)
+}
