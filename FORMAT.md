@@ -56,4 +56,5 @@ indentation is ignored.
 | `mask SHAPE` | Adds to the mask of the layer or group that was just started |
 
 A SHAPE is `rect X Y W H`, `oval X Y W H`, `polygon X Y X Y X Y ...` or `cells X Y SIZE CELLS`, and
-is cut off at the page's edges. CELLS are rows from the top, such as `x../.x./..x`.
+is cut off at the page's edges. CELLS are rows from the top, such as `x../.x./..x`. A shape has the
+pixels whose centers are inside it. A center that's on an edge belongs to what's right of that edge.

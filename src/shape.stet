@@ -37,39 +37,48 @@ pub fn Shape.pixels(self, page_width: Extent, page_height: Extent) -> Bitmap {
 
 type Canvas { width: Extent, height: Extent, pixels: Bitmap }
 
-fn Canvas.span(edit self, y: Int, left: F64, right: F64) {
-  first = (left - 0.5).ceil().to_int_clamped(0, @width)
-  end = (right - 0.5).ceil().to_int_clamped(0, @width)
-  @pixels.add_span(u16(y), u16(first), u16(end))
+// Adds the pixels of row y from `left` up to, but not including, `right`.
+fn Canvas.span(edit self, y: Int, left: Int, right: Int) {
+  @pixels.add_span(u16(y), u16(left.clamp(0, @width)), u16(right.clamp(0, @width)))
 }
 
 fn Canvas.rect(edit self, left: Int, top: Int, width: Int, height: Int) {
-  for y in max(top, 0)..min(top + height, @height) { @span(y, F64(left), F64(left + width)) }
+  for y in max(top, 0)..min(top + height, @height) { @span(y, left, left + width) }
 }
 
+// No pixel's center is exactly on an oval, so rounding has no tie to break.
 fn Canvas.oval(edit self, corner: Corner, width: Int, height: Int) {
   middle = F64(corner.x) + F64(width) / 2.0
   for y in max(corner.y, 0)..min(corner.y + height, @height) {
     rise = F64(2 * (y - corner.y) + 1 - height) / F64(height)
     reach = F64(width) / 2.0 * (1.0 - rise * rise).sqrt()
-    @span(y, middle - reach, middle + reach)
+    @span(y, @column_from(middle - reach), @column_from(middle + reach))
   }
 }
+
+// Returns the first column whose center isn't left of x.
+fn Canvas.column_from(self, x: F64) -> Int { (x - 0.5).ceil().to_int_clamped(0, @width) }
 
 // Where the outline crosses itself, the even-odd rule decides.
 fn Canvas.polygon(edit self, corners: [Corner]) {
   ys = corners.map(corner => corner.y)
   (some(top), some(bottom)) = (ys.min(), ys.max()) else return
   for y in max(top, 0)..min(bottom, @height) {
-    var crossings = List<F64>()
+    var crossings = List<Int>()
     for at, from in corners {
       to = corners[(at + 1) % corners.size]
-      if (from.y <= y) == (to.y <= y) { continue }
-      share = (F64(y - from.y) + 0.5) / F64(to.y - from.y)
-      crossings.push(F64(from.x) + share * F64(to.x - from.x))
+      if from.y <= y < to.y { crossings.push(crossing(from, to, y)) }
+      if to.y <= y < from.y { crossings.push(crossing(to, from, y)) }
     }
 
-    crossings.sort_by(x => x)
+    crossings.sort()
     for pair in crossings.chunks(2) { @span(y, pair[0], pair[1]) }
   }
+}
+
+// Returns the first column of row y whose center isn't left of an edge. Centers are often right on
+// one, so this is worked out in whole numbers.
+fn crossing(top: Corner, bottom: Corner, y: Int) -> Int {
+  (across, down) = (bottom.x - top.x, bottom.y - top.y)
+  top.x + ((2 * (y - top.y) + 1) * across - down).ceil_div(2 * down)
 }
