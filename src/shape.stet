@@ -1,6 +1,7 @@
 // The shapes that a sketch draws with. A shape has the pixels whose centers are inside it.
 import ./bitmap { Bitmap }
 import ./page { Extent }
+import ./tile { Rows, Tile }
 
 // A shape may hang over the page's edge.
 pub type Coordinate = Int where -65_535 <= it <= 65_535
@@ -32,7 +33,14 @@ pub fn Shape.pixels(self, page_width: Extent, page_height: Extent) -> Bitmap {
     }
   }
 
-  canvas.pixels
+  with_shared_tiles(canvas.pixels)
+}
+
+// Most of a large shape's tiles are alike, and a sketch may have hundreds of such shapes.
+fn with_shared_tiles(drawn: Bitmap) -> Bitmap {
+  var pixels = Bitmap(), seen = Map<Rows, Tile>()
+  for spot, found in drawn.tiles { pixels.put(spot, seen.get_or_insert(found.value, found)) }
+  pixels
 }
 
 type Canvas { width: Extent, height: Extent, pixels: Bitmap }
