@@ -14,6 +14,15 @@
 - **May paint become an inversion?** Lines next to an inversion could sometimes be redrawn as
   inversions of what's under them, with the same picture. Taken as no, since they'd turn white over
   a later edition's lettering. Only the other direction is done.
+- **Is drawing that's masked out behind a balloon "hidden behind" it?** Taken as no. If the artist
+  made room for a balloon with a mask, merging drops what the mask hid, and a later edition with a
+  smaller balloon can't get it back. The alternative is to keep such a layer apart, with its mask.
+- **May the output replace another page?** Taken as yes, so that a page can be reduced again. But in a
+  folder of two pages, `reduce *.mlp` replaces the second with the first. The alternative is to refuse
+  an existing file unless an option allows it.
+- **Should layers merge across an obstacle that can't be seen?** Taken as no. A blank lettering layer
+  still separates the artwork on either side, and an inversion stays apart even where a higher layer
+  covers the pixel in question, though the picture would be the same.
 
 ## Rules that must always hold
 1. With all lettering shown, the page has exactly the pixels that it had.
@@ -38,7 +47,6 @@
   inversion is added, to get rid of a group.
 - A merge is judged by the two layers, those beneath them and the masks of the groups around them. So
   what prevents it may be at a pixel that a higher layer covers, but never at one that's masked out.
-- A blank lettering layer is kept, and still separates the artwork on either side.
-- An existing output file is replaced. If nothing can be merged, the page is saved all the same.
+- If nothing can be merged, the page is saved all the same.
 - `reduce` refuses, with exit code 2, if standard output is its page or its output, since the report
-  would damage that. So it can't send a page down a pipe by /dev/stdout, though `render` and `pack` can.
+  would damage that. So only `render` and `pack` can save to /dev/stdout.
