@@ -118,3 +118,25 @@ test "pack makes a page from a sketch, or says what's wrong with it" with scenar
     expect run_command("pack in.mlp out") == refusal(1, "in.mlp: this isn't UTF-8 text")
   })
 }
+
+fn name_is_taken(output: Str) -> CommandResult {
+  refusal(2, "{output}: this file exists, and --replace allows replacing it")
+}
+
+test "a second page that's named as the output is kept" with scenarios {
+  command = each("reduce", "render")
+  second = page_file.encode(random_page(2))
+  with_page(random_page(1), () => {
+    write_file("p2.mlp", second)
+    expect run_command("{command} in.mlp p2.mlp") == name_is_taken("p2.mlp")
+    expect read_file_bytes("p2.mlp") == second
+  })
+}
+
+test "a second sketch that's named as the output is kept" with scenarios {
+  files = [("a.sketch", "page 8 8\n".bytes), ("b.sketch", "page 9 9\n".bytes)]
+  scenarios.run(main, autostart: false, files: files, () => {
+    expect run_command("pack a.sketch b.sketch") == name_is_taken("b.sketch")
+    expect read_file_bytes("b.sketch") == "page 9 9\n".bytes
+  })
+}
