@@ -17,6 +17,12 @@ claim before io.save(path, _, _) {
   every io.read(input, _) returned _ { io.is_same_file(input, path) returned false }
 }
 
+// `io.save` can replace a file, so it needs --replace, or an output that was just seen to be none.
+claim before io.save(path, _, _) {
+  (last cli.read<Options>(_) returned options and options.may_replace)
+    or (last io.stat(path) returned some(found) and (found.kind != :file or is_stream(path, found)))
+}
+
 // Printing could change a file too, so it's only done once standard output is known not to be a
 // file that was read or saved.
 claim never uses Stdout except [io.with_stdout, cli.read, cli.report]
@@ -27,7 +33,10 @@ claim before io.with_stdout(_) {
 }
 
 // Merges the layers of a manga page wherever the picture stays the same.
-data Options { command: Command }
+data Options {
+  may_replace: Bool,  // save over the output if it exists
+  command: Command,
+}
 
 type Command =
   | reduce(page: cli.File, output: cli.File)  // merge layers, and explain those that stay apart
@@ -38,7 +47,7 @@ data Render {
   show: View = :everything,  // the layers to draw
 }
 
-Options is cli.Cli { command as "COMMAND" }
+Options is cli.Cli { may_replace as "--replace", command as "COMMAND" }
 Render is cli.Cli { show as "--show" }
 
 // Each case holds the message for the user.
@@ -67,6 +76,17 @@ fn save(input: cli.File, output: cli.File, bytes: [u8]) {
   }
 
   io.save(output.path(), bytes) catch e { fail Failure.write_failed("{e}") }
+}
+
+// Says whether this names a stream that the shell opened, which may lead to a file. Standard output
+// and error are written as if printed, but any other loses what it held, so it has to be empty.
+fn is_stream(path: Path, found: io.Stat) -> Bool {
+  text = path.display()
+  match text.split('/').filter(name => name is not "" | ".")[..] {
+    ["dev", "stdout" | "stderr"] | ["dev", "fd", "1" | "2"] => text.starts_with("/")
+    ["dev", "fd", _] => text.starts_with("/") and found.size == 0
+    else => false
+  }
 }
 
 // Says whether what's printed would end up in this file or pipe. A terminal or /dev/null keeps

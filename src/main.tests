@@ -1,6 +1,9 @@
 // These tests run the real main on a simulated machine.
+import file_details
+import sim
 import server/scenarios {
-  CommandResult, check_all_or_nothing, check_concurrent, read_file_bytes, run_command, write_file,
+  CommandResult, check_all_or_nothing, check_concurrent, main_host, read_file_bytes, run_command,
+  write_file,
 }
 import ./loose_files { loosely_encoded }
 import ./sample_pages { Spread, random_page, slow_render, strip_page }
@@ -138,5 +141,75 @@ test "a second sketch that's named as the output is kept" with scenarios {
   scenarios.run(main, autostart: false, files: files, () => {
     expect run_command("pack a.sketch b.sketch") == name_is_taken("b.sketch")
     expect read_file_bytes("b.sketch") == "page 9 9\n".bytes
+  })
+}
+
+// Each of these lacks only its output.
+const commands: List<Text> = ["reduce in.mlp", "render in.mlp", "pack sketch"]
+
+fn with_inputs(scene: fn()) {
+  with_page(random_page(1), () => {
+    write_file("sketch", "page 8 8")
+    scene()
+  })
+}
+
+// What may have an output's name already.
+type Occupant = file | empty_file | read_only_file | hard_link | link_to_file | link_to_nothing
+
+fn Occupant.put(self, path: Path) {
+  main_host().run_function(() => {
+    match self {
+      :file | :read_only_file => io.save_new(path, "Drawn by hand")
+      :empty_file => io.save_new(path, "")
+      :hard_link => file_details.make_hard_link("notes", path)
+      :link_to_file => file_details.make_symlink("notes", path)
+      :link_to_nothing => file_details.make_symlink("nothing", path)
+    }
+
+    if self == :read_only_file { file_details.chmod(path, 0o444) }
+  })
+}
+
+// Returns every name in the folder, with what the system says of it, and the bytes that it leads
+// to.
+fn folder_state() -> List<(Text, io.Stat?, List<u8>?)> {
+  main_host().run_function(() => {
+    io.list_names(".").map(name => (name, io.stat_no_follow("./{name}"), read_file_bytes(name)))
+  })
+}
+
+test "without --replace, a name that's taken is refused, and nothing changes" with scenarios {
+  (command, occupant) = (each(commands), each(Occupant.all))
+  with_inputs(() => {
+    occupant.put("out")
+    main_host().edit_disk(disk => { disk.free_bytes = each(0, 1_000_000) })
+    before = folder_state()
+    expect run_command("{command} out") == name_is_taken("out")
+    expect folder_state() == before
+  })
+}
+
+test "a file that turns up at any point of a command is kept" with scenarios {
+  (command, operation) = (each(commands), each(1..=40))
+  with_inputs(() => {
+    (outcome, has_turned_up) = sim.pause_at_file_operation(
+      operation,
+      1m,
+      () => run_command("{command} out"),
+      _ => {
+        is_free = read_file_bytes("out") is none
+        if is_free { write_file("out", "Drawn by hand") }
+        is_free
+      },
+    )
+
+    if operation == 40 { expect has_turned_up is none }  // So no operation was left out.
+    if has_turned_up == true {
+      expect outcome == name_is_taken("out")
+      expect read_file_bytes("out") == "Drawn by hand".bytes
+    } else {
+      expect outcome.exit_code == 0
+    }
   })
 }
