@@ -17,9 +17,6 @@
 - **Is drawing that's masked out behind a balloon "hidden behind" it?** Taken as no. If the artist
   made room for a balloon with a mask, merging drops what the mask hid, and a later edition with a
   smaller balloon can't get it back. The alternative is to keep such a layer apart, with its mask.
-- **May the output replace another page?** Taken as yes, so that a page can be reduced again. But in a
-  folder of two pages, `reduce *.mlp` replaces the second with the first. The alternative is to refuse
-  an existing file unless an option allows it.
 - **Should layers merge across an obstacle that can't be seen?** Taken as no. A blank lettering layer
   still separates the artwork on either side, and an inversion stays apart even where a higher layer
   covers the pixel in question, though the picture would be the same.
@@ -32,7 +29,10 @@
    other kind's outline.
 4. Neighbors are left apart only if something prevents their merge, and the report says what.
 5. The file that's written is never heavier than the one that was read.
-6. The artist's file is never changed, and a damaged one is refused, not half read.
+6. No command changes the file that it reads, even with `--replace`. A damaged one is refused, not
+   half read.
+7. Without `--replace`, no command saves over a file that's already there, or that turns up while it
+   works. Of two such runs that save to one new name at once, only one succeeds.
 
 ## Other rules
 - Only neighbors merge, two at a time. Layers are never reordered, even if they don't overlap.
@@ -50,3 +50,8 @@
 - If nothing can be merged, the page is saved all the same.
 - `reduce` refuses, with exit code 2, if standard output is its page or its output, since the report
   would damage that. So only `render` and `pack` can save to /dev/stdout.
+- A name that's taken is the last thing to be refused: after an input that's invalid or can't be read,
+  a report that would be printed into a page, and an output that is the input.
+- /dev/stdout and /dev/stderr need no `--replace`, whatever file the shell has connected them to.
+  Another descriptor, such as /dev/fd/3, needs it if its file isn't empty.
+- A folder, a named pipe or a loop of links as the output gives 3, with or without `--replace`.

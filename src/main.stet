@@ -1,4 +1,5 @@
 // The command line, and the files that it names.
+import backoff
 import cli
 import io
 import system
@@ -11,9 +12,11 @@ import ./sheet
 import ./sketch
 
 // A file is only ever changed by saving it, and only once it's known not to be one that was read.
-claim never uses files except [files.read, io.save]
+claim never uses files except [files.read, io.save, io.save_new]
+claim before io.save(path, _, _) { is_no_input(path) }
+claim before io.save_new(path, _, _) { is_no_input(path) }
 
-claim before io.save(path, _, _) {
+spec fn is_no_input(path: Path) -> Bool {
   every io.read(input, _) returned _ { io.is_same_file(input, path) returned false }
 }
 
@@ -30,6 +33,7 @@ claim never uses Stdout except [io.with_stdout, cli.read, cli.report]
 claim before io.with_stdout(_) {
   (every io.read(input, _) returned _ { would_keep_prints(input) returned false })
     and (every io.save(output, _, _) returned _ { would_keep_prints(output) returned false })
+    and (every io.save_new(output, _, _) returned _ { would_keep_prints(output) returned false })
 }
 
 // Merges the layers of a manga page wherever the picture stays the same.
@@ -51,7 +55,12 @@ Options is cli.Cli { may_replace as "--replace", command as "COMMAND" }
 Render is cli.Cli { show as "--show" }
 
 // Each case holds the message for the user.
-type Failure = invalid_input(Text) | same_file(Text) | read_failed(Text) | write_failed(Text)
+type Failure =
+  | invalid_input(Text)
+  | same_file(Text)
+  | name_taken(Text)
+  | read_failed(Text)
+  | write_failed(Text)
 
 fn read(file: cli.File) -> List<u8> {
   io.read(file.path()) catch e { fail Failure.read_failed("{e}") }
@@ -64,7 +73,7 @@ fn decode(file: cli.File, bytes: [u8]) -> Page {
 }
 
 // Every command saves through here, so that none can replace the file that it read.
-fn save(input: cli.File, output: cli.File, bytes: [u8]) {
+fn save(input: cli.File, output: cli.File, bytes: [u8], may_replace: Bool) {
   claim before io.save(path, _, _) { io.is_same_file(input.path(), path) returned false }
 
   is_input = io.is_same_file(input.path(), output.path()) catch e {
@@ -75,7 +84,36 @@ fn save(input: cli.File, output: cli.File, bytes: [u8]) {
     fail Failure.same_file("{output.path()}: the output would replace the input")
   }
 
-  io.save(output.path(), bytes) catch e { fail Failure.write_failed("{e}") }
+  {
+    if may_replace { save_over(output.path(), bytes) } else { save_if_free(output.path(), bytes) }
+  } catch e {
+    if e.reason is :exists and not may_replace {
+      fail Failure.name_taken(
+        "{output.path()}: this file exists, and --replace allows replacing it"
+      )
+    }
+
+    fail Failure.write_failed("{e}")
+  }
+}
+
+// A name is busy while a run without --replace is saving to it, and only `io.save_new` waits for
+// such a run to end. Any more of them then hold the name just long enough to see that it's taken.
+fn save_over(path: Path, bytes: [u8]) {
+  io.save(path, bytes) catch io.Error { reason: :busy, .. } {
+    io.save_new(path, bytes) catch io.Error { reason: :exists, .. } {
+      backoff.retry_any_failure(() => io.save(path, bytes))
+    }
+  }
+}
+
+// Fails with `exists` if a file has the name, or a link to a file or to nothing.
+fn save_if_free(path: Path, bytes: [u8]) {
+  match io.stat(path) {
+    some(found) if found.kind == :folder => fail io.error(path, :is_folder)
+    some(found) if found.kind != :file or is_stream(path, found) => io.save(path, bytes)
+    else => io.save_new(path, bytes)
+  }
 }
 
 // Says whether this names a stream that the shell opened, which may lead to a file. Standard output
@@ -102,14 +140,23 @@ fn refuse_printing_into(page: cli.File) {
   }
 }
 
-fn reduce_file(input: cli.File, output: cli.File) {
-  // What's saved is no heavier than the bytes that were read, and reads back as their page,
-  // reduced.
+// Says that `saved` is no heavier than the original bytes, and reads back as their page, reduced.
+spec fn is_reduction(original: [u8], saved: [u8]) -> Bool fails page_file.Damage {
+  saved.size <= original.size
+    and page_file.decode(saved) == reduce(page_file.decode(original), original.size).page
+}
+
+fn reduce_file(input: cli.File, output: cli.File, may_replace: Bool) {
   claim before io.save(_, saved, _) {
     last io.read(path, _) returned contents
       and path == input.path()
-      and saved.size <= contents.size
-      and page_file.decode(saved) == reduce(page_file.decode(contents), contents.size).page
+      and is_reduction(contents, saved)
+  }
+
+  claim before io.save_new(_, saved, _) {
+    last io.read(path, _) returned contents
+      and path == input.path()
+      and is_reduction(contents, saved)
   }
 
   bytes = read(input)
@@ -129,32 +176,32 @@ fn reduce_file(input: cli.File, output: cli.File) {
   before = Totals { layers: count_layers(original.layers), bytes: bytes.size }
   after = Totals { layers: count_layers(reduction.page.layers), bytes: lighter.size }
   explanation = report(before, after, reduction)
-  save(input, output, lighter)
+  save(input, output, lighter, may_replace)
   io.with_stdout(add => add(explanation)) catch e {
     fail Failure.write_failed("the page was saved, but its report is incomplete: {e}")
   }
 }
 
-fn render(input: cli.File, output: cli.File, view: View) {
+fn render(input: cli.File, output: cli.File, view: View, may_replace: Bool) {
   found = decode(input, read(input))
-  save(input, output, png.encode(found.width, found.height, sheet.render(found, view)))
+  save(input, output, png.encode(found.width, found.height, sheet.render(found, view)), may_replace)
 }
 
-fn pack(input: cli.File, output: cli.File) {
+fn pack(input: cli.File, output: cli.File, may_replace: Bool) {
   bytes = read(input)
   text = bytes.utf8() else fail Failure.invalid_input("{input.path()}: this isn't UTF-8 text")
   found = sketch.parse(text) catch mistake {
     fail Failure.invalid_input("{input.path()}:{mistake.line_number}: {mistake.problem.message}")
   }
 
-  save(input, output, page_file.encode(found))
+  save(input, output, page_file.encode(found), may_replace)
 }
 
-fn run(command: Command) {
+fn run(command: Command, may_replace: Bool) {
   match command {
-    :reduce(input, output) => reduce_file(input, output)
-    :render(input, output, options) => render(input, output, options.show)
-    :pack(input, output) => pack(input, output)
+    :reduce(input, output) => reduce_file(input, output, may_replace)
+    :render(input, output, options) => render(input, output, options.show, may_replace)
+    :pack(input, output) => pack(input, output, may_replace)
   }
 }
 
@@ -164,10 +211,10 @@ fn report_error(exit_code: u8, message: Str) -> u8 {
 
 fn main() -> u8 {
   options = cli.read<Options>("manga-layers") catch e { return cli.report(e) }
-  run(options.command) catch failure {
+  run(options.command, options.may_replace) catch failure {
     return match failure {
       :invalid_input(message) => report_error(1, message)
-      :same_file(message) | :read_failed(message) => report_error(2, message)
+      :same_file(message) | :name_taken(message) | :read_failed(message) => report_error(2, message)
       :write_failed(message) => report_error(3, message)
     }
   }

@@ -75,16 +75,24 @@ test "bytes that another program wasted pay for a merge" with scenarios {
 
   scenarios.run(main, autostart: false, files: [("tight", tight), ("loose", loose)], () => {
     expect run_command("reduce tight out").stdout.contains("make the file heavier than it was")
-    expect run_command("reduce loose out").stdout.contains("After:  1 layer")
+    expect run_command("reduce loose out --replace").stdout.contains("After:  1 layer")
   })
 }
 
 test "whatever fails, the output is the old file or the new one" with scenarios {
-  with_page(random_page(1), () => check_all_or_nothing("reduce in.mlp notes"))
+  with_page(random_page(1), () => check_all_or_nothing("reduce in.mlp notes --replace"))
+}
+
+test "whatever fails, a new output is whole or isn't there" with scenarios {
+  with_page(random_page(1), () => check_all_or_nothing("reduce in.mlp out"))
 }
 
 test "two runs with one output act as if one ran after the other" with scenarios {
-  with_page(random_page(1), () => check_concurrent("reduce in.mlp out", "render in.mlp out"))
+  (first, second) = (each("", " --replace"), each("", " --replace"))
+  with_page(
+    random_page(1),
+    () => check_concurrent("reduce in.mlp out{first}", "render in.mlp out{second}"),
+  )
 }
 
 test "render draws the layers that are asked for" (seed: u32, view: View) with scenarios {

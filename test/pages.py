@@ -13,7 +13,7 @@ VIEWS = ["everything", "artwork", "lettering"]
 
 
 def run(*arguments):
-    command = [os.environ["PROGRAM"], *arguments]
+    command = [os.environ["PROGRAM"], *arguments, "--replace"]
     return subprocess.run(command, check=True, stdout=subprocess.PIPE, text=True).stdout
 
 

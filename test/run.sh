@@ -23,8 +23,8 @@ expect_exit 0 "$PROGRAM" reduce moon.mlp light.mlp
 expect_text out 'Before: 24 layers'
 expect_text out 'After:  7 layers'
 for view in everything artwork lettering; do
-  "$PROGRAM" render moon.mlp before.png --show $view
-  "$PROGRAM" render light.mlp after.png --show $view
+  "$PROGRAM" render moon.mlp before.png --show $view --replace
+  "$PROGRAM" render light.mlp after.png --show $view --replace
   cmp before.png after.png
 done
 
