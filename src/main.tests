@@ -179,8 +179,7 @@ fn Occupant.put(self, path: Path) {
   })
 }
 
-// Returns every name in the folder, with what the system says of it, and the bytes that it leads
-// to.
+// Returns every name in the folder, with what the system says of it, and a file's bytes.
 fn folder_state() -> List<(Text, io.Stat?, List<u8>?)> {
   main_host().run_function(() => {
     io.list_names(".").map(name => (name, io.stat_no_follow("./{name}"), read_file_bytes(name)))
@@ -219,5 +218,99 @@ test "a file that turns up at any point of a command is kept" with scenarios {
     } else {
       expect outcome.exit_code == 0
     }
+  })
+}
+
+test "a folder that gives way to a file at any point of a command doesn't cost that file"
+    with scenarios {
+  operation = each(1..=20)
+  with_inputs(() => {
+    main_host().run_function(() => io.make_folders("out"))
+    (outcome, swapped) = sim.pause_at_file_operation(
+      operation,
+      1m,
+      () => run_command("pack sketch out"),
+      _ => {
+        main_host().run_function(() => io.remove("out"))
+        Occupant.file.put("out")
+      },
+    )
+
+    if operation == 20 { expect swapped is none }  // So no operation was left out.
+    expect outcome == name_is_taken("out") or outcome == refusal(3, "\"out\": it's a folder")
+    if swapped is not none { expect read_file_bytes("out") == "Drawn by hand".bytes }
+  })
+}
+
+test "--replace saves and prints what a free name would get" with scenarios {
+  command = each(commands)
+  occupant = each(Occupant.all.filter(occupant => occupant != :read_only_file))
+  with_inputs(() => {
+    plain = run_command("{command} free")
+    expect plain.exit_code == 0
+    occupant.put("taken")
+    for output in ["taken", "new"] {
+      expect run_command("{command} {output} --replace") == plain
+      expect main_host().run_function(() => io.read("./{output}")) == read_file_bytes("free")
+    }
+  })
+}
+
+test "--replace lifts no other refusal, and each comes before that of a taken name" with scenarios {
+  (command, option) = (each(commands), each("", " --replace"))
+  (name, some(input)) = command.cut(' ') else panic("each command has an input")
+  with_inputs(() => {
+    main_host().run_function(() => {
+      file_details.make_hard_link("./{input}", "hard")
+      file_details.make_symlink("hard", "link")
+      io.make_folders("folder")
+    })
+
+    before = folder_state()
+    for output in [input, "link", "hard"] {
+      expect run_command("{command} {output}{option}")
+        == refusal(2, "{output}: the output would replace the input")
+    }
+
+    expect run_command("{name} notes sketch{option}").exit_code == 1
+    expect run_command("{name} x notes{option}") == refusal(2, "\"x\": no such file or folder")
+    expect run_command("{command} folder{option}") == refusal(3, "\"folder\": it's a folder")
+    expect folder_state() == before
+  })
+}
+
+test "each command's help lists --replace" with scenarios {
+  command = each("reduce", "render", "pack")
+  with_inputs(() => {
+    expect run_command("{command} --help").stdout.contains("--replace")
+  })
+}
+
+test "an editor's session in a folder of two pages" with scenarios {
+  sky = "Before: 1 layer, 538 bytes\nAfter:  1 layer, 538 bytes\n\nFrom the top down:\n\"Sky\" (artwork)\n"
+  merged = """
+    Before: 2 layers, 1,064 bytes
+    After:  1 layer, 543 bytes
+
+    From the top down:
+    "Fill" (artwork)
+      merged with "Ink"
+
+    """
+
+  scenarios.run(main, autostart: false, () => {
+    write_file(
+      "a.sketch",
+      "page 8 8\npaint Fill\nblack rect 0 0 4 4\npaint Ink\nblack rect 4 4 4 4\n",
+    )
+    write_file("b.sketch", "page 8 8\npaint Sky\nblack rect 0 0 8 2\n")
+    expect run_command("pack a.sketch p1.mlp") == CommandResult {}
+    expect run_command("pack b.sketch p2.mlp --replace") == CommandResult {}
+    expect run_command("reduce p1.mlp p2.mlp") == name_is_taken("p2.mlp")
+    expect run_command("render p1.mlp p2.mlp") == name_is_taken("p2.mlp")
+    expect run_command("reduce p2.mlp light.mlp") == CommandResult { stdout: sky }
+    expect run_command("reduce p1.mlp light.mlp --replace") == CommandResult { stdout: merged }
+    expect run_command("reduce p1.mlp p1.mlp --replace")
+      == refusal(2, "p1.mlp: the output would replace the input")
   })
 }

@@ -49,6 +49,52 @@ cmp moon.mlp kept.mlp
 expect_text err 'the report would be printed into this page'
 "$PROGRAM" reduce moon.mlp /dev/null > /dev/null
 "$PROGRAM" render moon.mlp /dev/stdout --show lettering | cmp - before.png
+expect_exit 2 "$PROGRAM" reduce moon.mlp out --replace
+expect_text err 'the report would be printed into this page'
+
+# Another page isn't replaced, however it's reached.
+ln -s kept.mlp to_kept.mlp
+ln -s nothing dangling
+mkdir dev
+cp kept.mlp dev/stdout
+for output in kept.mlp to_kept.mlp dangling dev/stdout "/dev/..$PWD/kept.mlp" /dev/stdin /dev/fd/3; do
+  expect_exit 2 "$PROGRAM" render light.mlp "$output" < kept.mlp 3>> kept.mlp
+  expect_text err "$output: this file exists, and --replace"
+  [ ! -s out ]
+done
+cmp moon.mlp kept.mlp
+cmp moon.mlp dev/stdout
+[ ! -e nothing ]
+
+# Devices and streams need no option, even where the shell has connected a stream to a file.
+ln -s /dev/null to_null
+"$PROGRAM" render moon.mlp to_null
+for output in /dev/stdout /dev/./stdout /dev/stderr /dev/fd/1 /dev/fd/2; do
+  cp before.png twice
+  "$PROGRAM" render moon.mlp $output --show lettering >> twice 2>&1
+  cat before.png before.png | cmp - twice
+done
+"$PROGRAM" render moon.mlp /dev/fd/3 --show lettering 3> third.png
+cmp before.png third.png
+
+mkfifo pipe
+for output in dev pipe; do
+  expect_exit 3 "$PROGRAM" render moon.mlp $output
+done
+
+# Of the runs that save to one new name at once, just one succeeds, and the page is that run's.
+for width in 1 2 3 4 5 6; do
+  echo "page $width 1" > $width.sketch
+  "$PROGRAM" pack $width.sketch $width.mlp
+done
+for round in 1 2 3 4 5 6 7 8 9 10; do
+  for width in 1 2 3 4 5 6; do
+    { "$PROGRAM" pack $width.sketch race$round.mlp 2> /dev/null && echo "0 $width" || echo $?; } &
+  done >> codes$round
+  wait
+  [ "$(grep -cx 2 codes$round)" = 5 ]
+  cmp race$round.mlp "$(sed -n 's/^0 //p' codes$round).mlp"
+done
 
 head -c 5000 moon.mlp > cut.mlp
 expect_exit 1 "$PROGRAM" reduce cut.mlp never.mlp
