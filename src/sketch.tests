@@ -1,3 +1,4 @@
+import tasks
 import ./page { View }
 import ./samples { drawing_of }
 import ./sheet
@@ -56,4 +57,33 @@ test "a mistake is named with its line" {
 test "groups nest as deep as in a file" {
   expect mistake_in("page 1 1\n" + "group a\n".repeat(255) + "end\n".repeat(255)) is none
   expect mistake_in("page 1 1\n" + "group a\n".repeat(256)) == (257, :too_deep)
+}
+
+// Packs a sketch and counts its layers, or stops the test if that allocates more than `megabytes`.
+fn layers_packed_within(megabytes: Int, text: Str) -> Int {
+  tasks.isolated(limits: tasks.Limits { memory: megabytes << 20 }, () => {
+    found = parse(text)
+    _ = page_file.encode(found)
+    found.layers.size
+  })
+}
+
+// Each would hold 30 MB if its tiles weren't shared.
+test "20 page-sized tones at 1,200 dpi take little memory" {
+  set_time_limit(120s)
+  tones = List.filled_by(20, n => "tone T{n + 1} black x./.x\narea rect 0 0 12142 17196\n")
+  expect layers_packed_within(128, "page 12142 17196\n" + tones.join("")) == 20
+}
+
+// Each would hold 1.7 MB or more.
+test "every kind of page-sized shape takes little memory, in every kind of layer" {
+  set_time_limit(120s)
+  layer = each("paint P\nblack", "paint P\nwhite", "paint P\nmask", "invert I\narea")
+  shape = each(
+    "rect 0 0 4096 4096",
+    "oval 0 0 4096 4096",
+    "polygon 0 0 4096 0 4096 4096 0 4032",
+    "cells 0 0 2048 xx/xx",
+  )
+  expect layers_packed_within(24, "page 4096 4096\n" + "{layer} {shape}\n".repeat(20)) == 20
 }
