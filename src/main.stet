@@ -20,7 +20,8 @@ spec fn is_no_input(path: Path) -> Bool {
   every io.read(input, _) returned _ { io.is_same_file(input, path) returned false }
 }
 
-// `io.save` can replace a file, so it needs --replace, or an output that was just seen to be none.
+// `io.save` can replace a file, so it needs --replace, unless the output is a stream or was just
+// seen not to be a file. `io.save_new` only takes a name that's free.
 claim before io.save(path, _, _) {
   (last cli.read<Options>(_) returned options and options.may_replace)
     or (last io.stat(path) returned some(found) and (found.kind != :file or is_stream(path, found)))
