@@ -11,7 +11,9 @@ None.
 3. Lettering is never merged or copied into artwork, nor artwork into lettering. Each keeps its own
    black, white and clear pixels, except where it has an inversion and no paint. No layer of one kind
    takes on the other kind's outline.
-4. Neighbors are left apart only if something prevents their merge, and the report says what.
+4. Neighbors are left apart only if something prevents their merge, and the report says what. With
+   `--gather`, a layer also stays apart from any other that it can reach only if something prevents
+   their merge.
 5. The file that's written is never heavier than the one that was read, even if merges are left
    unmade. It needn't be strictly lighter.
 6. No command changes the file that it reads, even with `--replace`. A damaged one is refused, not
@@ -19,11 +21,22 @@ None.
 7. Without `--replace`, no command saves over a file that's already there, or that turns up while it
    works. Of two such runs that save to one new name at once, only one succeeds.
 8. Paint never becomes an inversion.
+9. No layer ever passes one that it overlaps, even where the picture wouldn't change.
+10. With `--gather`, rules 1 to 8 hold too, every drawing's name is kept on a layer of its own kind,
+    and the page never has more layers than it would without the option.
 
 ## Other rules
-- Only neighbors merge, two at a time. Layers are never reordered, even if they don't overlap.
-- An obstacle that can't be seen may still prevent a merge. A blank lettering layer separates the
-  artwork on either side of it.
+- Layers merge two at a time. Without `--gather`, only neighbors do, and layers are never reordered,
+  even if they don't overlap.
+- An obstacle that can't be seen may still prevent a merge. Without `--gather`, a blank lettering
+  layer separates the artwork on either side of it.
+- `--gather` starts from the page that `reduce` would save without it, even if weight left merges
+  unmade there. Each round goes up the whole page once, and enters a group when it comes to it. Then
+  neighbors are merged and groups dissolved again, before the next round.
+- Overlap is judged on the layers as earlier merges have left them, so two inversions that have
+  canceled each other overlap nothing there. An inversion in an isolated group counts for the group
+  even where it has nothing to invert.
+- A layer that would be too heavy to merge into the lowest one that it can reach tries the next one up.
 - If making every merge would give a heavier file, merges are made from the bottom up for as long as
   the bytes saved so far pay for them, and the report names the rest. Bytes that another program
   wasted count as saved.
