@@ -50,7 +50,15 @@ pub fn Bitmap.sample(self) -> Point? {
   }
 
   spot = try @tiles.keys().min()
-  rows = @tiles[spot].value
+  first_pixel(spot, @tiles[spot].value)
+}
+
+// Returns the leftmost pixel of the top row, which needn't be in the first tile.
+pub fn Bitmap.top_left(self) -> Point? {
+  @tiles.map((spot, found) => first_pixel(spot, found.value)).min_by(p => (p.y, p.x))
+}
+
+fn first_pixel(spot: Spot, rows: Rows) -> Point {
   y = rows.find_where(row => row != 0) else panic("blank tiles are never stored")
   Point {
     x: u16(spot.column * tile.side + rows[y].trailing_zeros()),

@@ -22,6 +22,7 @@ test "bitmaps act as sets of pixels" (a: List<Span>, b: List<Span>) {
   for bitmap in [added, removed, toggled, both] {
     expect bitmap.is_empty() == not strip().any(p => contains(bitmap, p))
     if bitmap.sample() is some(p) { expect contains(bitmap, p) } else { expect bitmap.is_empty() }
+    expect bitmap.top_left() == strip().first_where(p => contains(bitmap, p))
   }
 }
 
@@ -29,6 +30,14 @@ test "a span reaches the far corner of the largest page" {
   var bitmap = Bitmap()
   bitmap.add_span(65_534, 65_534, 65_535)
   expect bitmap.sample() == Point { x: 65_534, y: 65_534 }
+}
+
+test "the top row's leftmost pixel needn't be in the first tile" {
+  var bitmap = Bitmap()
+  bitmap.add_span(9, 0, 5)
+  bitmap.add_span(3, 130, 140)
+  bitmap.add_span(3, 70, 72)
+  expect bitmap.top_left() == Point { x: 70, y: 3 }
 }
 
 test "a blank tile isn't stored" {

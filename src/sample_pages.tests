@@ -201,6 +201,15 @@ pub fn composed(layers: [Layer], view: View, p: Point, beneath: Pixel) -> Pixel 
   pixel
 }
 
+// Says whether a layer paints or inverts a pixel, or a group has one that does.
+pub fn slow_touches(layer: Layer, p: Point) -> Bool {
+  if layer.mask is some(mask) and not contains(mask, p) { return false }
+  match layer.content {
+    :drawing(_, marks) => Pixel.all.any(beneath => drawn(marks, p, beneath) != beneath)
+    :group(_, inner) => inner.any(member => slow_touches(member, p))
+  }
+}
+
 // Says which of the busy points are black.
 pub fn slow_render(page: Page, view: View) -> List<Bool> {
   busy_points().map(p => composed(page.layers, view, p, :white) == :black)
