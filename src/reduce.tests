@@ -1,7 +1,7 @@
 import ./bitmap { Point }
-import ./page { Role }
 import ./sample_pages {
-  Limit, Spread, broad_page, busy_points, composed, random_page, slow_render, strip_page,
+  Limit, Spread, broad_page, busy_points, composed, random_page, roles_by_name, slow_render,
+  strip_page,
 }
 import ./sketch
 
@@ -83,14 +83,6 @@ test "a word between two inversions isn't painted into the artwork beneath its g
   reduced = reduce_own(strip_page("{sky} group Panel isolated; {flash} {word} {flash} end")).page
   expect reduced.layers.map(layer => layer.content)
     == strip_page("paint a; black rect 0 0 8 1; {word} {flash}").layers.map(layer => layer.content)
-}
-
-// Lists each drawing that has gone into these layers, with the role that it has there.
-fn roles_by_name(layers: [Layer]) -> List<(Text, Role)> {
-  layers.flat_map(layer => match layer.content {
-    :drawing(role, _) => ([layer.name] + layer.merged_names).map(name => (name, role))
-    :group(_, inner) => roles_by_name(inner)
-  })
 }
 
 test "every drawing is accounted for, in its order and its role" (seed: u32, limit: Limit) {

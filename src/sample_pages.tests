@@ -142,13 +142,94 @@ fn panel_page(seed: u32) -> Page {
   Page { width: broad_width, height: broad_height, layers: [panel] }
 }
 
-pub type Spread = busy | broad | panel
+// A scattered page has these whole tiles in its top row, to the right of the busy points.
+const cell_columns = [2, 3, 4]
+
+// Any overlap in a busy or a scattered page has its first pixel among these, since the dots in a
+// cell repeat. They're in reading order.
+pub fn telling_points() -> List<Point> {
+  corners = cell_columns.flat_map(column => {
+    List.filled_by(60, i => Point { x: u16(column * 64 + i % 6), y: u16(i / 6) })
+  })
+
+  (corners + busy_points()).sorted_by(p => (p.y, p.x))
+}
+
+fn cell(column: Int) -> Bitmap {
+  Shape.rect(Corner { x: column * 64, y: 0 }, 64, 64).pixels(320, 66)
+}
+
+// A whole cell weighs next to nothing until it merges, so `cell_share` says how heavy merges are.
+fn scattered_marks(edit rng: Rng, cell_share: F64) -> Marks {
+  var area = Bitmap()
+  if rng.chance(cell_share) {
+    area = cell(cell_columns[rng.below(cell_columns.size)])
+    if rng.chance(0.6) {
+      rows = List.filled_by(5, _ => u64(rng.below(8)))
+      return :tone(Tone { ink: :black, pattern: Pattern { width: 3, rows } }, area)
+    }
+  } else {
+    for p in busy_points() {
+      if rng.chance(0.15) { area.add_span(p.y, p.x, p.x + 1) }
+    }
+  }
+
+  match random_marks(edit rng) {
+    :paint(_) =>
+      :paint(Paint { opaque: area, black: if rng.chance(0.5) { area } else { Bitmap() } })
+    :tone(tone, _) => :tone(tone, area)
+    :invert(_) => :invert(area)
+  }
+}
+
+// It's ragged, so a group that has it is often too heavy to dissolve.
+fn scattered_mask(edit rng: Rng) -> Bitmap {
+  var mask = random_area(edit rng), corners = Bitmap()
+  for column in cell_columns {
+    if rng.chance(0.8) { mask.add(cell(column)) }
+    corners.add_span(0, u16(column * 64), u16(column * 64 + 1))
+  }
+
+  mask.remove(corners)
+  mask
+}
+
+fn scattered_layers(edit rng: Rng, prefix: Str, depth: Int, cell_share: F64) -> List<Layer> {
+  List.filled_by(rng.between(2, 12), index => {
+    name = "{prefix}{index}"
+    is_group = depth > 0 and rng.chance(0.15)
+    mask = if rng.chance(if is_group { 0.6 } else { 0.05 }) {
+      some(scattered_mask(edit rng))
+    } else {
+      none
+    }
+
+    if is_group {
+      blend: Blend = if rng.chance(0.6) { :isolated } else { :pass_through }
+      inner = scattered_layers(edit rng, "{name}.", depth - 1, cell_share)
+      Layer { name, mask, content: :group(blend, inner) }
+    } else {
+      role: Role = if rng.chance(0.45) { :lettering } else { :artwork }
+      Layer { name, mask, content: :drawing(role, scattered_marks(edit rng, cell_share)) }
+    }
+  })
+}
+
+// Its layers seldom overlap, so there's much to gather.
+pub fn scattered_page(seed: u32) -> Page {
+  var rng = random.new(seed)
+  cell_share = [0.0, 0.5, 1.0][rng.below(3)]
+  Page { width: 320, height: 66, layers: scattered_layers(edit rng, "", 2, cell_share) }
+}
+
+pub type Spread = busy | broad | panel | scattered
 
 pub fn Spread.page(self, seed: u32) -> Page {
   match self {
     :busy => random_page(seed)
     :broad => broad_page(seed)
     :panel => panel_page(seed)
+    :scattered => scattered_page(seed)
   }
 }
 
@@ -213,6 +294,14 @@ pub fn slow_touches(layer: Layer, p: Point) -> Bool {
 // Says which of the busy points are black.
 pub fn slow_render(page: Page, view: View) -> List<Bool> {
   busy_points().map(p => composed(page.layers, view, p, :white) == :black)
+}
+
+// Lists each drawing that has gone into these layers, with the role that it has there.
+pub fn roles_by_name(layers: [Layer]) -> List<(Text, Role)> {
+  layers.flat_map(layer => match layer.content {
+    :drawing(role, _) => ([layer.name] + layer.merged_names).map(name => (name, role))
+    :group(_, inner) => roles_by_name(inner)
+  })
 }
 
 // Makes a page that's 8 pixels wide and 1 high from a sketch, with `;` between its lines.
