@@ -79,7 +79,7 @@ test "every pixel stays the same" (seed: u32, spread: Spread, limit: Limit) {
   sample = spread.page(seed)
   layers = gather_within(limit.budget, sample).page.layers
   for view in View.all {
-    for p in telling_points() {
+    for p in telling_points {
       expect composed(layers, view, p, :white) == composed(sample.layers, view, p, :white)
     }
   }

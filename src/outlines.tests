@@ -2,6 +2,7 @@
 // even where other layers would hide that today. So if one role's layers and the groups' masks are
 // the same at every pixel, that role's reduced layers have to be too.
 import ./bitmap { Bitmap, Point }
+import ./gather { gather_within }
 import ./page { Layer, Marks, Page, Paint, Role }
 import ./reduce { reduce_within }
 import ./sample_pages { Limit, Pixel, busy_points, composed, random_page, strip_page }
@@ -21,6 +22,7 @@ fn has_outline(layers: [Layer], role: Role, points: [Point]) -> Bool {
 fn expect_no_outline(sample: Page, role: Role, limit: Limit, points: [Point]) {
   expect not has_outline(sample.layers, role, points)
   expect not has_outline(reduce_within(limit.budget, sample).page.layers, role, points)
+  expect not has_outline(gather_within(limit.budget, sample).page.layers, role, points)
 }
 
 // Returns marks that cover every busy point: paint if the drawing paints the first, or else an

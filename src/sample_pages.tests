@@ -147,7 +147,9 @@ const cell_columns = [2, 3, 4]
 
 // Any overlap in a busy or a scattered page has its first pixel among these, since the dots in a
 // cell repeat. They're in reading order.
-pub fn telling_points() -> List<Point> {
+pub const telling_points: List<Point> = list_telling_points()
+
+fn list_telling_points() -> List<Point> {
   corners = cell_columns.flat_map(column => {
     List.filled_by(60, i => Point { x: u16(column * 64 + i % 6), y: u16(i / 6) })
   })
@@ -289,6 +291,14 @@ pub fn slow_touches(layer: Layer, p: Point) -> Bool {
     :drawing(_, marks) => Pixel.all.any(beneath => drawn(marks, p, beneath) != beneath)
     :group(_, inner) => inner.any(member => slow_touches(member, p))
   }
+}
+
+// Returns the first pixel in reading order where two layers of a busy or a scattered page overlap.
+// `masks` are those of the groups around them.
+pub fn slow_overlap(masks: [Bitmap], lower: Layer, upper: Layer) -> Point? {
+  telling_points.first_where(p => {
+    slow_touches(upper, p) and slow_touches(lower, p) and masks.all(mask => contains(mask, p))
+  })
 }
 
 // Says which of the busy points are black.

@@ -1,0 +1,58 @@
+// Gathers a page by looking at each pixel, and compares the real code with that. Only the merging
+// of two layers and of neighbors is shared, which has its own tests.
+import ./bitmap { Bitmap }
+import ./budget { Budget }
+import ./frame { Frame }
+import ./gather { gather_within }
+import ./page { Layer, Page }
+import ./reduce { Reduction, reduce_within }
+import ./sample_pages { Limit, random_page, scattered_page, slow_overlap }
+
+// `masks` are those of the groups around the stack.
+fn slow_round(edit budget: Budget, frame: Frame, masks: List<Bitmap>, edit stack: List<Layer>) {
+  var at = 0
+  while at < stack.size {
+    layer = copy stack[at]
+    if layer.content is :group(blend, inner) {
+      var members = copy inner, inner_masks = copy masks
+      if layer.mask is some(mask) { inner_masks.push(mask) }
+      slow_round(edit budget, frame.inside(blend, layer.mask), inner_masks, edit members)
+      stack[at].content = :group(blend, members)
+      at += 1
+      continue
+    }
+
+    var target: Int? = none
+    for lower in reverse 0..at {
+      if can_merge(budget, frame, stack[..=lower], layer) { target = lower }
+      if slow_overlap(masks, stack[lower], layer) is not none { break }
+    }
+
+    if target is some(lower) {
+      stack[lower] = budget.merge(frame, stack[..lower], stack[lower], layer)
+      stack.remove(at)
+    } else {
+      at += 1
+    }
+  }
+}
+
+// Says whether a layer could merge if it lay directly on a stack.
+fn can_merge(budget: Budget, frame: Frame, stack: [Layer], layer: Layer) -> Bool {
+  var trial = copy budget
+  top = stack.size - 1
+  _ = trial.merge(frame, stack[..top], stack[top], layer) catch _ { return false }
+  true
+}
+
+fn slow_gather(budget: Budget, sample: Page) -> Reduction {
+  var done = reduce_within(budget, sample)
+  slow_round(edit done.budget, Frame { base: :paper }, [], edit done.page.layers)
+  if done.page == sample { done } else { slow_gather(done.budget, done.page) }
+}
+
+test "gathering gives what the slow way does" (seed: u32, limit: Limit) {
+  for sample in [random_page(seed), scattered_page(seed)] {
+    expect gather_within(limit.budget, sample) == slow_gather(limit.budget, sample)
+  }
+}
