@@ -2,24 +2,39 @@
 // the layer, the point and the view that it names.
 import ./bitmap { Bitmap, Point }
 import ./frame { Frame }
+import ./gather { gather_within }
 import ./merge { merge }
 import ./page { Base, Layer, Page, View }
 import ./page_file
 import ./reduce { reduce_within }
 import ./report { Totals, report }
-import ./sample_pages { Limit, Spread, composed, possible_pixels, strip_page }
+import ./sample_pages { Limit, Spread, composed, possible_pixels, slow_overlap, strip_page }
 import ./samples { contains }
 import ./ungroup { ungroup }
 
 // What a report says, by the name of the layer that it says it under.
-type Reasons { apart: Map<Text, Text> = Map(), grouped: Map<Text, Text> = Map() }
+type Reasons {
+  apart: Map<Text, Text> = Map(),
+  also_apart: Map<Text, Text> = Map(),  // A second line, which only gathering adds.
+  blocked: Map<Text, Text> = Map(),
+  grouped: Map<Text, Text> = Map(),
+}
 
 fn reasons_in(text: Str) -> Reasons {
   var reasons = Reasons {}, name = ""
   for line in text.lines() {
     words = line.trim()
     if words.starts_with("\"") { name = first_quoted(words) }
-    if words.strip_prefix("apart from ") is some(rest) { reasons.apart[name] = rest }
+    if words.strip_prefix("apart from ") is some(rest) {
+      expect not reasons.also_apart.has(name)
+      if reasons.apart.has(name) {
+        reasons.also_apart[name] = rest
+      } else {
+        reasons.apart[name] = rest
+      }
+    }
+
+    if words.strip_prefix("can't pass ") is some(rest) { reasons.blocked[name] = rest }
     if words.strip_prefix("stays a group: ") is some(rest) { reasons.grouped[name] = rest }
   }
 
@@ -41,6 +56,7 @@ type Surroundings {
   base: Base,
   masks: List<Bitmap>,  // Those of the groups around it.
   spare_bytes: Int,     // How much lighter the saved file is than the one that was read.
+  is_gathered: Bool,
 }
 
 fn Surroundings.shows(self, p: Point) -> Bool { @masks.all(mask => contains(mask, p)) }
@@ -116,6 +132,28 @@ fn expect_grouped(reason: Str, group: Layer, around: Surroundings) {
   expect inverts([opened], view, p) and not inverts([group], view, p) and around.shows(p)
 }
 
+// Judges the lines that gathering adds under a layer, and that there are no others.
+fn expect_gathered(reasons: Reasons, beneath: [Layer], layer: Layer, around: Surroundings) {
+  var nearest: Int? = none, blocked: Text? = none
+  if around.is_gathered and layer.content is :drawing(role, _) {
+    for at, lower in reverse beneath {
+      if nearest is none and at < beneath.size - 1 and lower.role() == role { nearest = at }
+      p = slow_overlap(around.masks, lower, layer) else continue
+      if beneath[..at].any(other => other.role() == role) {
+        blocked = "\"{lower.name}\": they overlap at {p}"
+      }
+
+      break
+    }
+  }
+
+  expect reasons.blocked.get(layer.name) == blocked
+  expect reasons.also_apart.has(layer.name) == (nearest is not none)
+  if nearest is some(at) {
+    expect_apart(reasons.also_apart[layer.name], beneath[..at], [beneath[at], layer], around)
+  }
+}
+
 fn expect_stack(reasons: Reasons, layers: [Layer], around: Surroundings) {
   for at, layer in layers {
     expect reasons.apart.has(layer.name) == (at > 0)
@@ -124,6 +162,7 @@ fn expect_stack(reasons: Reasons, layers: [Layer], around: Surroundings) {
       expect_apart(reasons.apart[layer.name], layers[..at - 1], layers[at - 1..at + 1], around)
     }
 
+    expect_gathered(reasons, layers[..at], layer, around)
     :group(blend, inner) = layer.content else continue
     expect_grouped(reasons.grouped[layer.name], layer, around)
     var inside = copy around
@@ -134,18 +173,47 @@ fn expect_stack(reasons: Reasons, layers: [Layer], around: Surroundings) {
 }
 
 // Returns the report. No two of the page's layers may have the same name.
-fn judged_report(sample: Page, limit: Limit) -> Text {
-  reduction = reduce_within(limit.budget, sample)
+fn judged_report(sample: Page, limit: Limit, is_gathered: Bool = false) -> Text {
+  reduction = if is_gathered {
+    gather_within(limit.budget, sample)
+  } else {
+    reduce_within(limit.budget, sample)
+  }
+
   totals = Totals { layers: 0, bytes: 0 }
-  text = report(totals, totals, reduction)
+  text = report(totals, totals, reduction, is_gathered)
   spare_bytes = file_size(sample.layers) - file_size(reduction.page.layers)
-  around = Surroundings { base: :paper, masks: [], spare_bytes }
+  around = Surroundings { base: :paper, masks: [], spare_bytes, is_gathered }
   expect_stack(reasons_in(text), reduction.page.layers, around)
   text
 }
 
 test "every reason is true" (seed: u32, spread: Spread, limit: Limit) {
   _ = judged_report(spread.page(seed), limit)
+}
+
+test "every reason is true of a gathered page, and none is missing" (seed: u32, limit: Limit) {
+  for spread in [Spread.busy, :scattered] {
+    _ = judged_report(spread.page(seed), limit, is_gathered: true)
+  }
+}
+
+test "the drawn pages give each kind of line that gathering adds" {
+  var all = ""
+  for seed in 0..100 {
+    reasons = reasons_in(judged_report(Spread.scattered.page(u32(seed)), :tight, is_gathered: true))
+    all.add((reasons.also_apart.values() + reasons.blocked.values()).join("\n"))
+  }
+
+  for kind in [
+    "inverts lettering",
+    "inverts artwork",
+    "beneath their group",
+    "merging them",
+    "overlap",
+  ] {
+    expect all.contains(kind)
+  }
 }
 
 test "the drawn pages give every kind of reason" {

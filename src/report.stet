@@ -3,16 +3,26 @@ import printf
 import ./budget { Budget, Heavier }
 import ./frame { Frame }
 import ./merge { Obstacle }
+import ./overlap { first_overlap, lowest_in_reach }
 import ./page { Content, Layer, Role }
 import ./reduce { Reduction }
 import ./ungroup { Confines }
 
 pub data Totals { layers: Int, bytes: Int }
 
-pub fn report(before: Totals, after: Totals, reduction: Reduction) -> Text {
+// Gathering can put thousands of layers into one, so its report only counts the rest.
+const max_gathered_names = 5
+
+pub fn report(
+  before: Totals,
+  after: Totals,
+  reduction: Reduction,
+  is_gathered: Bool = false,
+) -> Text {
   var out = "Before: {describe_totals(before)}\nAfter:  {describe_totals(after)}\n"
   if not reduction.page.layers.is_empty() { out.add("\nFrom the top down:\n") }
-  add_stack(edit out, reduction.budget, Frame { base: :paper }, reduction.page.layers, "")
+  paper = Frame { base: :paper }
+  add_stack(edit out, reduction.budget, paper, reduction.page.layers, "", is_gathered)
   out
 }
 
@@ -20,25 +30,74 @@ fn describe_totals(totals: Totals) -> Text {
   "{totals.layers.with_noun("layer")}, {totals.bytes.with_noun("byte")}"
 }
 
-fn add_stack(edit out: Text, budget: Budget, frame: Frame, layers: [Layer], indent: Str) {
+fn add_stack(
+  edit out: Text,
+  budget: Budget,
+  frame: Frame,
+  layers: [Layer],
+  indent: Str,
+  is_gathered: Bool,
+) {
   for at in reverse 0..layers.size {
     layer = layers[at]
     out.add("{indent}{quoted(layer.name)} ({describe_content(layer.content)})\n")
     if not layer.merged_names.is_empty() {
-      names = layer.merged_names.map(name => quoted(name)).join(", ")
-      out.add("{indent}  merged with {names}\n")
+      out.add("{indent}  merged with {describe_names(layer.merged_names, is_gathered)}\n")
     }
 
     if at > 0 {
-      reason = why_apart(budget, frame, layers[..at - 1], layers[at - 1], layer)
-      out.add("{indent}  apart from {quoted(layers[at - 1].name)}: {reason}\n")
+      out.add("{indent}  {apart_line(budget, frame, layers[..at], layer)}\n")
+      if is_gathered {
+        for line in gathering_lines(budget, frame, layers[..at], layer) {
+          out.add("{indent}  {line}\n")
+        }
+      }
     }
 
     if layer.content is :group(blend, inner) {
       out.add("{indent}  stays a group: {why_grouped(budget, frame, layer)}\n")
-      add_stack(edit out, budget, frame.inside(blend, layer.mask), inner, indent + "    ")
+      add_stack(
+        edit out,
+        budget,
+        frame.inside(blend, layer.mask),
+        inner,
+        indent + "    ",
+        is_gathered,
+      )
     }
   }
+}
+
+fn describe_names(names: [Text], is_gathered: Bool) -> Text {
+  listed = if is_gathered { names.first_items(max_gathered_names) } else { names }
+  text = listed.map(name => quoted(name)).join(", ")
+  if listed.size == names.size { return text }
+  "{text} and {(names.size - listed.size).with_commas()} more"
+}
+
+// Says why a layer doesn't merge with the top one of a stack, were it to lie directly on that.
+fn apart_line(budget: Budget, frame: Frame, stack: [Layer], layer: Layer) -> Text {
+  top = stack.size - 1
+  reason = why_apart(budget, frame, stack[..top], stack[top], layer)
+  "apart from {quoted(stack[top].name)}: {reason}"
+}
+
+// Says what keeps a layer from those of its role that are beneath its neighbor.
+fn gathering_lines(budget: Budget, frame: Frame, beneath: [Layer], layer: Layer) -> List<Text> {
+  role = layer.role() else return []
+  first = first_overlap(frame.window, beneath, layer)
+  lowest = lowest_in_reach(first)
+  var lines = List<Text>()
+  if beneath[lowest..beneath.size - 1].find_last_where(other => other.role() == role) is some(at) {
+    lines.push(apart_line(budget, frame, beneath[..=lowest + at], layer))
+  }
+
+  if first is some(found) and beneath[..found.at].any(other => other.role() == role) {
+    point = found.area.top_left() else panic("an overlap has a pixel")
+    lines.push("can't pass {quoted(beneath[found.at].name)}: they overlap at {point}")
+  }
+
+  lines
 }
 
 fn quoted(name: Str) -> Text { "\"{printf.replace_control_chars(name)}\"" }

@@ -1,3 +1,4 @@
+import ./gather { gather_within }
 import ./page { Page }
 import ./reduce { reduce_within }
 import ./sample_pages { Limit, random_page, strip_page }
@@ -89,4 +90,45 @@ test "every remaining pair has a reason" (seed: u32, limit: Limit) {
   sample = random_page(seed)
   left = reduce_within(limit.budget, sample).page.layers
   expect report_on(sample, limit).count("apart from") == count_neighbors(left)
+}
+
+fn gathered_report(sample: Page) -> Text {
+  totals = Totals { layers: 0, bytes: 0 }
+  report(totals, totals, gather_within(Limit.unlimited.budget, sample), is_gathered: true)
+}
+
+test "a gathered layer is told the nearest of its role in reach, and then what's in its way" {
+  sample = strip_page("""
+    paint Sky; black rect 7 0 1 1
+    paint Word lettering; black rect 0 0 1 1; black rect 7 0 1 1
+    paint Line; black rect 1 0 1 1; black rect 7 0 1 1
+    paint Dot lettering; black rect 1 0 1 1
+    invert Flash; area rect 0 0 1 1
+    """)
+
+  expect gathered_report(sample).ends_with("""
+    From the top down:
+    "Flash" (artwork, inverts)
+      apart from "Dot": lettering is never merged with artwork
+      apart from "Line": "Flash" inverts lettering at (0, 0), and no paint there suits it both shown and hidden
+      can't pass "Word": they overlap at (0, 0)
+    "Dot" (lettering)
+      apart from "Line": lettering is never merged with artwork
+      can't pass "Line": they overlap at (1, 0)
+    "Line" (artwork)
+      apart from "Word": lettering is never merged with artwork
+      can't pass "Word": they overlap at (7, 0)
+    "Word" (lettering)
+      apart from "Sky": lettering is never merged with artwork
+    "Sky" (artwork)
+
+    """)
+}
+
+test "only a gathered page's report cuts a list of names short, after five" {
+  (count, rest) = each((5, ""), (6, " and 1 more"), (1209, " and 1,204 more"))
+  sample = strip_page(List.filled_by(count + 1, at => "paint {at};").join(""))
+  expect gathered_report(sample).ends_with(`  merged with "1", "2", "3", "4", "5"` + rest + "\n")
+  expect report_on(sample).ends_with("\"{count - 1}\", \"{count}\"\n")
+  expect gather_within(Limit.unlimited.budget, sample).page.layers[0].merged_names.size == count
 }
