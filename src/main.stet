@@ -3,10 +3,11 @@ import backoff
 import cli
 import io
 import system
+import ./gather { gather }
 import ./page { Page, View, count_layers }
 import ./page_file
 import ./png
-import ./reduce { reduce }
+import ./reduce { Reduction, reduce }
 import ./report { Totals, report }
 import ./sheet
 import ./sketch
@@ -44,15 +45,21 @@ data Options {
 }
 
 type Command =
-  | reduce(page: cli.File, output: cli.File)  // merge layers, and explain those that stay apart
+  // merge layers (with --gather, not just neighbors), and explain the rest
+  | reduce(page: cli.File, output: cli.File, Reduce)
   | render(page: cli.File, picture: cli.File, Render)  // draw a page as a PNG file
-  | pack(sketch: cli.File, page: cli.File)  // make a page from a text file of shapes
+  | pack(sketch: cli.File, page: cli.File)             // make a page from a text file of shapes
+
+data Reduce {
+  gathers: Bool,  // also merge layers across those that they don't overlap
+}
 
 data Render {
   show: View = :everything,  // the layers to draw
 }
 
 Options is cli.Cli { may_replace as "--replace", command as "COMMAND" }
+Reduce is cli.Cli { gathers as "--gather" }
 Render is cli.Cli { show as "--show" }
 
 // Each case holds the message for the user.
@@ -141,23 +148,27 @@ fn refuse_printing_into(page: cli.File) {
   }
 }
 
-// Says that `saved` is no heavier than the original bytes, and reads back as their page, reduced.
-spec fn is_reduction(original: [u8], saved: [u8]) -> Bool fails page_file.Damage {
-  saved.size <= original.size
-    and page_file.decode(saved) == reduce(page_file.decode(original), original.size).page
+fn reduced(page: Page, max_bytes: Size, gathers: Bool) -> Reduction {
+  if gathers { gather(page, max_bytes) } else { reduce(page, max_bytes) }
 }
 
-fn reduce_file(input: cli.File, output: cli.File, may_replace: Bool) {
+// Says that `saved` is no heavier than the original bytes, and reads back as their page, reduced.
+spec fn is_reduction(original: [u8], saved: [u8], gathers: Bool) -> Bool fails page_file.Damage {
+  saved.size <= original.size
+    and page_file.decode(saved) == reduced(page_file.decode(original), original.size, gathers).page
+}
+
+fn reduce_file(input: cli.File, output: cli.File, gathers: Bool, may_replace: Bool) {
   claim before io.save(_, saved, _) {
     last io.read(path, _) returned contents
       and path == input.path()
-      and is_reduction(contents, saved)
+      and is_reduction(contents, saved, gathers)
   }
 
   claim before io.save_new(_, saved, _) {
     last io.read(path, _) returned contents
       and path == input.path()
-      and is_reduction(contents, saved)
+      and is_reduction(contents, saved, gathers)
   }
 
   bytes = read(input)
@@ -165,7 +176,7 @@ fn reduce_file(input: cli.File, output: cli.File, may_replace: Bool) {
   refuse_printing_into(input)
   refuse_printing_into(output)
 
-  reduction = reduce(original, bytes.size)
+  reduction = reduced(original, bytes.size, gathers)
   lighter = page_file.encode(reduction.page)
 
   // The proofs end at the reduced page, so this checks that the file really holds it.
@@ -176,7 +187,7 @@ fn reduce_file(input: cli.File, output: cli.File, may_replace: Bool) {
 
   before = Totals { layers: count_layers(original.layers), bytes: bytes.size }
   after = Totals { layers: count_layers(reduction.page.layers), bytes: lighter.size }
-  explanation = report(before, after, reduction)
+  explanation = report(before, after, reduction, gathers)
   save(input, output, lighter, may_replace)
   io.with_stdout(add => add(explanation)) catch e {
     fail Failure.write_failed("the page was saved, but its report is incomplete: {e}")
@@ -200,7 +211,7 @@ fn pack(input: cli.File, output: cli.File, may_replace: Bool) {
 
 fn run(command: Command, may_replace: Bool) {
   match command {
-    :reduce(input, output) => reduce_file(input, output, may_replace)
+    :reduce(input, output, options) => reduce_file(input, output, options.gathers, may_replace)
     :render(input, output, options) => render(input, output, options.show, may_replace)
     :pack(input, output) => pack(input, output, may_replace)
   }
