@@ -1,6 +1,7 @@
 #!/usr/bin/env python3
-"""Reduces pages of 500 layers with the built program, and compares the pixels before and after."""
+"""Reduces and gathers 500-layer pages with the built program, and compares their pixels."""
 import filecmp
+import itertools
 import os
 import subprocess
 import sys
@@ -17,19 +18,31 @@ def run(*arguments):
     return subprocess.run(command, check=True, stdout=subprocess.PIPE, text=True).stdout
 
 
-def reduce_page(width, height, seed):
+def pack(sketch):
     with open("page.sketch", "w") as file:
-        file.write(weekly.sketch(width, height, seed))
+        file.write(sketch)
     run("pack", "page.sketch", "page.mlp")
+
+
+def reduce_page(width, height, seed):
+    pack(weekly.sketch(width, height, seed))
     before, after = run("reduce", "page.mlp", "light.mlp").splitlines()[:2]
     assert before.startswith("Before: 504 layers"), before
     assert int(after.split()[1]) <= 36, after  # A panel needs its group and five layers at most.
     assert os.path.getsize("light.mlp") < os.path.getsize("page.mlp")
 
 
+def gather_page(width, height, seed):
+    pack(weekly.sketch(width, height, seed, is_wordy=True))
+    reports = [run("reduce", "page.mlp", "light.mlp", *option) for option in [[], ["--gather"]]]
+    plain, gathered = (int(report.splitlines()[1].split()[1]) for report in reports)
+    assert gathered < plain / 3, (plain, gathered)
+    assert os.path.getsize("light.mlp") <= os.path.getsize("page.mlp")
+
+
 # These are small enough for the second renderer.
-for seed in range(4):
-    reduce_page(701, 997, seed)
+for lighten, seed in itertools.product([reduce_page, gather_page], range(4)):
+    lighten(701, 997, seed)
     original, reduced = mlp.Page("page.mlp"), mlp.Page("light.mlp")
     for view in VIEWS:
         expected = original.render(view)
@@ -38,8 +51,9 @@ for seed in range(4):
         assert mlp.read_png("light.png") == expected, (seed, view)
 
 # B4 paper at 1,200 dpi, and then the widest and the tallest pages that the format can hold.
-for width, height in [(12_142, 17_197), (65_535, 999), (999, 65_535)]:
-    reduce_page(width, height, 0)
+SIZES = [(12_142, 17_197), (65_535, 999), (999, 65_535)]
+for lighten, (width, height) in itertools.product([reduce_page, gather_page], SIZES):
+    lighten(width, height, 0)
     for view in VIEWS:
         run("render", "page.mlp", "before.png", "--show", view)
         run("render", "light.mlp", "after.png", "--show", view)

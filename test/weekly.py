@@ -2,7 +2,8 @@
 import random
 
 
-def sketch(width, height, seed):
+def sketch(width, height, seed, is_wordy=False):
+    """On a wordy page, every second layer of a figure is lettering."""
     rng = random.Random(seed)
     lines = [f"page {width} {height}"]
     across, down = width // 2, height // 3
@@ -38,7 +39,11 @@ def sketch(width, height, seed):
         for figure in range(7):
             lines.append(f"group figure{figure} {rng.choice(['', 'isolated'])}")
             for part in range(10):
-                drawing(f"part{panel}.{figure}.{part}", left, top)
+                if is_wordy and part % 2:
+                    shape = f"white {oval(left, top, 5)}" if part % 4 == 1 else f"black {stroke(left, top)}"
+                    lines.extend([f"paint words{panel}.{figure}.{part} lettering", shape])
+                else:
+                    drawing(f"part{panel}.{figure}.{part}", left, top)
             lines.append("end")
         for balloon in range(2):
             lines.extend([f"paint balloon{balloon} lettering", f"white {oval(left, top, 2)}"])
