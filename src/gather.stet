@@ -1,14 +1,41 @@
 // Merges layers across those that they don't overlap, once their neighbors have merged.
+part proofs/gather
+
+import ./bitmap { Point }
 import ./budget { Budget }
 import ./frame { Frame }
+import ./meaning {
+  can_pass, has_inversion, is_black, is_inside, layer_roster, layer_trace, overlap_at, roster,
+  stack_effect, stack_trace, stack_touches, touches,
+}
 import ./overlap { first_overlap, lowest_in_reach }
-import ./page { Layer, Page, count_layers }
-import ./page_file
+import ./page { Layer, Page, View, count_layers }
+import ./page_file { layer_weight, weight }
 import ./reduce { Reduction, reduce, reduce_within }
 
 // This goes on from the page that `reduce` gives, so it can't end with more layers. Like `reduce`,
 // it only counts the bytes of each step if taking them all makes the file heavier than `max_bytes`.
 pub fn gather(page: Page, max_bytes: Size) -> Reduction {
+  // Every pixel stays the same: with all lettering shown, with it hidden, and with only it shown.
+  claim every view: View {
+    every p: Point { is_black(result.page, view, p) == is_black(page, view, p) }
+  }
+
+  // White and clear stay apart too, except on bare paper that an inversion reaches.
+  claim every view: View {
+    every p: Point {
+      if stack_effect(page.layers, view, p).is_opaque() or not has_inversion(page.layers, view, p) {
+        stack_effect(result.page.layers, view, p) == stack_effect(page.layers, view, p)
+      }
+    }
+  }
+
+  // Every drawing is still named, in a layer of its own role, though maybe in another order.
+  claim is_permutation(roster(result.page.layers), roster(page.layers))
+
+  claim result.page.width == page.width and result.page.height == page.height
+  claim page_file.encode(result.page).size <= max_bytes
+
   reduced = reduce(page, max_bytes).page
   fullest = gather_within(Budget { spare_bytes: none }, reduced)
   if page_file.encode(fullest.page).size <= max_bytes { return fullest }
@@ -16,19 +43,57 @@ pub fn gather(page: Page, max_bytes: Size) -> Reduction {
 }
 
 pub fn gather_within(budget: Budget, page: Page) -> Reduction {
+  claim result.budget.has_paid(budget, weight(result.page.layers) - weight(page.layers))
+  claim is_permutation(roster(result.page.layers), roster(page.layers))
+  claim result.page.width == page.width and result.page.height == page.height
+  claim every view: View {
+    every p: Point {
+      Frame { base: :paper }.keeps(
+        p,
+        stack_trace(result.page.layers, view, p),
+        stack_trace(page.layers, view, p),
+      )
+    }
+  }
+
+  paper = Frame { base: :paper }
   var done = Reduction { page, budget }
   loop {
+    invariant done.budget.has_paid(budget, weight(done.page.layers) - weight(page.layers))
+    invariant is_permutation(roster(done.page.layers), roster(page.layers))
+    invariant every view: View {
+      every p: Point {
+        paper.keeps(p, stack_trace(done.page.layers, view, p), stack_trace(page.layers, view, p))
+      }
+    }
+
     // Every step takes a layer away, so a round that leaves as many has changed nothing.
     count = count_layers(done.page.layers)
     done = reduce_within(done.budget, done.page)
-    done.page.layers = gather_stack(edit done.budget, Frame { base: :paper }, done.page.layers)
+    done.page.layers = gather_stack(edit done.budget, paper, done.page.layers)
     if count_layers(done.page.layers) == count { return done }
   }
 }
 
 fn gather_stack(edit budget: Budget, frame: Frame, layers: [Layer]) -> List<Layer> {
+  claim budget.has_paid(old budget, weight(result) - weight(layers))
+  claim is_permutation(roster(result), roster(layers))
+  claim every view: View {
+    every p: Point {
+      frame.keeps(p, stack_trace(result, view, p), stack_trace(layers, view, p))
+    }
+  }
+
   var stack = List<Layer>()
-  for layer in layers {
+  for at, layer in layers {
+    invariant budget.has_paid(old budget, weight(stack) - weight(layers[..at]))
+    invariant is_permutation(roster(stack), roster(layers[..at]))
+    invariant every view: View {
+      every p: Point {
+        frame.keeps(p, stack_trace(stack, view, p), stack_trace(layers[..at], view, p))
+      }
+    }
+
     if layer.content is :group(_, _) {
       stack.push(gather_inside(edit budget, frame, layer))
     } else {
@@ -40,6 +105,16 @@ fn gather_stack(edit budget: Budget, frame: Frame, layers: [Layer]) -> List<Laye
 }
 
 fn gather_inside(edit budget: Budget, frame: Frame, group: Layer) -> Layer {
+  claim budget.has_paid(old budget, layer_weight(result) - layer_weight(group))
+  claim is_permutation(layer_roster(result), layer_roster(group))
+  claim every view: View {
+    every p: Point {
+      if is_inside(frame.window, p) {
+        layer_trace(result, view, p).is_as_good_as(layer_trace(group, view, p))
+      }
+    }
+  }
+
   :group(blend, layers) = group.content else panic("only a group has layers inside")
   Layer {
     name: group.name,
@@ -51,8 +126,42 @@ fn gather_inside(edit budget: Budget, frame: Frame, group: Layer) -> Layer {
 
 // Merges a layer into the lowest in its reach that will have it, or else puts it on the stack.
 fn gather_down(edit budget: Budget, frame: Frame, edit stack: List<Layer>, layer: Layer) {
+  // It either stays on top or joins one layer of its own role, and it passes none that it overlaps.
+  claim identical(stack[..], (old stack) + [layer]) or any at in 0..stack.size {
+    identical(stack[..], (old stack).with_item_at(at, stack[at]))
+      and stack[at].role() == layer.role()
+      and layer_roster(stack[at]) == layer_roster((old stack)[at]) + layer_roster(layer)
+      and can_pass(frame.window, (old stack)[at + 1..], layer)
+  }
+
+  claim budget.has_paid(old budget, weight(stack) - weight(old stack) - layer_weight(layer))
+  claim is_permutation(roster(stack), roster(old stack) + layer_roster(layer))
+  claim every view: View {
+    every p: Point {
+      frame.keeps(
+        p,
+        stack_trace(stack, view, p),
+        stack_trace(old stack, view, p).then(layer_trace(layer, view, p)),
+      )
+    }
+  }
+
   for at in lowest_in_reach(first_overlap(frame.window, stack, layer))..stack.size {
     merged = budget.merge(frame, stack[..at], stack[at], layer) catch _ { continue }
+    prove can_pass(frame.window, stack[at + 1..], layer)
+    proof names_are_kept(stack, at, merged, layer)
+    prove every view: View {
+      every p: Point {
+        frame.keeps(
+          p,
+          stack_trace(stack.with_item_at(at, merged), view, p),
+          stack_trace(stack, view, p).then(layer_trace(layer, view, p)),
+        )
+      }
+    } by {
+      passing_keeps(frame, stack, at, merged, layer, view, p)
+    }
+
     stack[at] = merged
     return
   }

@@ -98,6 +98,36 @@ pub spec fn layer_has_inversion(layer: Layer, view: View, p: Point) -> Bool {
   }
 }
 
+// Says whether a layer paints or inverts a pixel, or a group has one that does.
+pub spec fn touches(layer: Layer, p: Point) -> Bool {
+  is_inside(layer.mask, p) and content_touches(layer.content, p)
+}
+
+pub spec fn content_touches(content: Content, p: Point) -> Bool {
+  match content {
+    :drawing(_, marks) => marks_effect(marks, p) != :clear
+    :group(_, layers) => stack_touches(layers, p)
+  }
+}
+
+pub spec fn stack_touches(layers: [Layer], p: Point) -> Bool {
+  if layers.size == 0 { return false }
+  top = layers.size - 1
+  stack_touches(layers[..top], p) or touches(layers[top], p)
+}
+
+// `window` is what the masks of the groups around the two layers leave open.
+pub spec fn overlap_at(window: Bitmap?, lower: Layer, upper: Layer, p: Point) -> Bool {
+  is_inside(window, p) and touches(lower, p) and touches(upper, p)
+}
+
+// Says that a layer overlaps none of some others.
+pub spec fn can_pass(window: Bitmap?, others: [Layer], layer: Layer) -> Bool {
+  every other in others {
+    every p: Point { not overlap_at(window, other, layer, p) }
+  }
+}
+
 // All that the reducer has to keep of one pixel of some layers.
 pub data Trace { effect: Effect, has_inversion: Bool }
 

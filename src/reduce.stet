@@ -34,6 +34,16 @@ pub fn reduce(page: Page, max_bytes: Size) -> Reduction {
   // Every drawing is still named, in its order, and in a layer of its own role.
   claim roster(result.page.layers) == roster(page.layers)
 
+  claim every view: View {
+    every p: Point {
+      Frame { base: :paper }.keeps(
+        p,
+        stack_trace(result.page.layers, view, p),
+        stack_trace(page.layers, view, p),
+      )
+    }
+  }
+
   claim result.page.width == page.width and result.page.height == page.height
   claim page_file.encode(result.page).size <= max_bytes
 
@@ -47,6 +57,17 @@ pub fn reduce(page: Page, max_bytes: Size) -> Reduction {
 
 pub fn reduce_within(take budget: Budget, page: Page) -> Reduction {
   claim result.budget.has_paid(old budget, weight(result.page.layers) - weight(page.layers))
+  claim roster(result.page.layers) == roster(page.layers)
+  claim result.page.width == page.width and result.page.height == page.height
+  claim every view: View {
+    every p: Point {
+      Frame { base: :paper }.keeps(
+        p,
+        stack_trace(result.page.layers, view, p),
+        stack_trace(page.layers, view, p),
+      )
+    }
+  }
 
   paper = Frame { base: :paper }
   var layers = copy page.layers

@@ -1,0 +1,68 @@
+// Why a layer can merge into one further down, past those that it doesn't overlap.
+part of gather
+
+spec fn does_nothing(trace: meaning.Trace) -> Bool {
+  trace.effect == :clear and not trace.has_inversion
+}
+
+proof fn untouched_by_stack(layers: [Layer], view: View, p: Point) {
+  claim stack_touches(layers, p) or does_nothing(stack_trace(layers, view, p))
+
+  if layers.size > 0 {
+    top = layers.size - 1
+    untouched_by_stack(layers[..top], view, p)
+    untouched_by_layer(layers[top], view, p)
+  }
+}
+
+proof fn untouched_by_layer(layer: Layer, view: View, p: Point) {
+  claim touches(layer, p) or does_nothing(layer_trace(layer, view, p))
+
+  if layer.content is :group(_, inner) { untouched_by_stack(inner, view, p) }
+}
+
+// At each pixel, the layer or the one that it passes does nothing, so their order doesn't matter.
+proof fn passing_keeps(
+  frame: Frame,
+  stack: [Layer],
+  at: Int,
+  merged: Layer,
+  layer: Layer,
+  view: View,
+  p: Point,
+) {
+  require 0 <= at < stack.size
+  require every k in at + 1..stack.size { not overlap_at(frame.window, stack[k], layer, p) }
+  require frame.keeps(
+    p,
+    stack_trace(stack[..at], view, p).then(layer_trace(merged, view, p)),
+    stack_trace(stack[..at], view, p)
+      .then(layer_trace(stack[at], view, p))
+      .then(layer_trace(layer, view, p)),
+  )
+  claim frame.keeps(
+    p,
+    stack_trace(stack.with_item_at(at, merged), view, p),
+    stack_trace(stack, view, p).then(layer_trace(layer, view, p)),
+  )
+
+  top = stack.size - 1
+  if at < top {
+    passing_keeps(frame, stack[..top], at, merged, layer, view, p)
+    untouched_by_layer(stack[top], view, p)
+    untouched_by_layer(layer, view, p)
+    prove identical(stack.with_item_at(at, merged)[..top], stack[..top].with_item_at(at, merged))
+  } else {
+    prove identical(stack.with_item_at(at, merged)[..top], stack[..top])
+  }
+}
+
+proof fn names_are_kept(stack: [Layer], at: Int, merged: Layer, layer: Layer) {
+  require 0 <= at < stack.size
+  require layer_roster(merged) == layer_roster(stack[at]) + layer_roster(layer)
+  claim is_permutation(roster(stack.with_item_at(at, merged)), roster(stack) + layer_roster(layer))
+
+  prove roster(stack) == roster(stack[..at]) + layer_roster(stack[at]) + roster(stack[at + 1..])
+  prove roster(stack.with_item_at(at, merged))
+    == roster(stack[..at]) + layer_roster(merged) + roster(stack[at + 1..])
+}
