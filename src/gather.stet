@@ -5,8 +5,8 @@ import ./bitmap { Point }
 import ./budget { Budget }
 import ./frame { Frame }
 import ./meaning {
-  can_pass, has_inversion, is_black, is_inside, layer_roster, layer_trace, overlap_at, roster,
-  stack_effect, stack_trace, stack_touches, touches,
+  layer_count, stack_count, can_pass, has_inversion, is_black, is_inside, layer_roster, layer_trace,
+  overlap_at, roster, stack_effect, stack_trace, stack_touches, touches,
 }
 import ./overlap { first_overlap, lowest_in_reach }
 import ./page { Layer, Page, View, count_layers }
@@ -33,6 +33,9 @@ pub fn gather(page: Page, max_bytes: Size) -> Reduction {
   // Every drawing is still named, in a layer of its own role, though maybe in another order.
   claim is_permutation(roster(result.page.layers), roster(page.layers))
 
+  // It never leaves more layers than `reduce` alone would.
+  claim stack_count(result.page.layers) <= stack_count(reduce(page, max_bytes).page.layers)
+
   claim result.page.width == page.width and result.page.height == page.height
   claim page_file.encode(result.page).size <= max_bytes
 
@@ -45,6 +48,7 @@ pub fn gather(page: Page, max_bytes: Size) -> Reduction {
 pub fn gather_within(budget: Budget, page: Page) -> Reduction {
   claim result.budget.has_paid(budget, weight(result.page.layers) - weight(page.layers))
   claim is_permutation(roster(result.page.layers), roster(page.layers))
+  claim stack_count(result.page.layers) <= stack_count(page.layers)
   claim result.page.width == page.width and result.page.height == page.height
   claim every view: View {
     every p: Point {
@@ -60,6 +64,7 @@ pub fn gather_within(budget: Budget, page: Page) -> Reduction {
   var done = Reduction { page, budget }
   loop {
     invariant done.budget.has_paid(budget, weight(done.page.layers) - weight(page.layers))
+    invariant stack_count(done.page.layers) <= stack_count(page.layers)
     invariant is_permutation(roster(done.page.layers), roster(page.layers))
     invariant every view: View {
       every p: Point {
@@ -78,6 +83,7 @@ pub fn gather_within(budget: Budget, page: Page) -> Reduction {
 fn gather_stack(edit budget: Budget, frame: Frame, layers: [Layer]) -> List<Layer> {
   claim budget.has_paid(old budget, weight(result) - weight(layers))
   claim is_permutation(roster(result), roster(layers))
+  claim stack_count(result) <= stack_count(layers)
   claim every view: View {
     every p: Point {
       frame.keeps(p, stack_trace(result, view, p), stack_trace(layers, view, p))
@@ -87,6 +93,7 @@ fn gather_stack(edit budget: Budget, frame: Frame, layers: [Layer]) -> List<Laye
   var stack = List<Layer>()
   for at, layer in layers {
     invariant budget.has_paid(old budget, weight(stack) - weight(layers[..at]))
+    invariant stack_count(stack) <= stack_count(layers[..at])
     invariant is_permutation(roster(stack), roster(layers[..at]))
     invariant every view: View {
       every p: Point {
@@ -107,6 +114,7 @@ fn gather_stack(edit budget: Budget, frame: Frame, layers: [Layer]) -> List<Laye
 fn gather_inside(edit budget: Budget, frame: Frame, group: Layer) -> Layer {
   claim budget.has_paid(old budget, layer_weight(result) - layer_weight(group))
   claim is_permutation(layer_roster(result), layer_roster(group))
+  claim layer_count(result) <= layer_count(group)
   claim every view: View {
     every p: Point {
       if is_inside(frame.window, p) {
@@ -136,6 +144,7 @@ fn gather_down(edit budget: Budget, frame: Frame, edit stack: List<Layer>, layer
 
   claim budget.has_paid(old budget, weight(stack) - weight(old stack) - layer_weight(layer))
   claim is_permutation(roster(stack), roster(old stack) + layer_roster(layer))
+  claim stack_count(stack) <= stack_count(old stack) + layer_count(layer)
   claim every view: View {
     every p: Point {
       frame.keeps(

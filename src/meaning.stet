@@ -160,3 +160,10 @@ pub spec fn layer_roster(layer: Layer) -> [(Text, Role)] {
     :group(_, layers) => roster(layers)
   }
 }
+
+// A group counts as a layer too.
+pub spec fn stack_count(layers: [Layer]) -> Int { layers.sum(layer => layer_count(layer)) }
+
+pub spec fn layer_count(layer: Layer) -> Int {
+  if layer.content is :group(_, layers) { 1 + stack_count(layers) } else { 1 }
+}

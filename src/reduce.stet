@@ -3,7 +3,8 @@ import ./bitmap { Point }
 import ./budget { Budget }
 import ./frame { Frame }
 import ./meaning {
-  has_inversion, is_black, is_inside, layer_roster, layer_trace, roster, stack_effect, stack_trace,
+  layer_count, stack_count, has_inversion, is_black, is_inside, layer_roster, layer_trace, roster,
+  stack_effect, stack_trace,
 }
 import ./page { Layer, Page, View, count_layers }
 import ./page_file { layer_weight, weight }
@@ -58,6 +59,7 @@ pub fn reduce(page: Page, max_bytes: Size) -> Reduction {
 pub fn reduce_within(take budget: Budget, page: Page) -> Reduction {
   claim result.budget.has_paid(old budget, weight(result.page.layers) - weight(page.layers))
   claim roster(result.page.layers) == roster(page.layers)
+  claim stack_count(result.page.layers) <= stack_count(page.layers)
   claim result.page.width == page.width and result.page.height == page.height
   claim every view: View {
     every p: Point {
@@ -90,7 +92,7 @@ pub fn reduce_within(take budget: Budget, page: Page) -> Reduction {
 
 fn reduce_stack(edit budget: Budget, frame: Frame, layers: [Layer]) -> List<Layer> {
   claim budget.has_paid(old budget, weight(result) - weight(layers))
-  claim roster(result) == roster(layers)
+  claim roster(result) == roster(layers) and stack_count(result) <= stack_count(layers)
   claim every view: View {
     every p: Point {
       frame.keeps(p, stack_trace(result, view, p), stack_trace(layers, view, p))
@@ -106,6 +108,7 @@ fn reduce_stack(edit budget: Budget, frame: Frame, layers: [Layer]) -> List<Laye
     }
 
     invariant roster(stack) == roster(layers[..at])
+    invariant stack_count(stack) <= stack_count(layers[..at])
     invariant budget.has_paid(old budget, weight(stack) - weight(layers[..at]))
 
     place(edit budget, frame, edit stack, reduce_inside(edit budget, frame, layer))
@@ -116,7 +119,7 @@ fn reduce_stack(edit budget: Budget, frame: Frame, layers: [Layer]) -> List<Laye
 
 fn reduce_inside(edit budget: Budget, frame: Frame, layer: Layer) -> Layer {
   claim budget.has_paid(old budget, layer_weight(result) - layer_weight(layer))
-  claim layer_roster(result) == layer_roster(layer)
+  claim layer_roster(result) == layer_roster(layer) and layer_count(result) <= layer_count(layer)
   claim every view: View {
     every p: Point {
       if is_inside(frame.window, p) {
@@ -138,6 +141,7 @@ fn reduce_inside(edit budget: Budget, frame: Frame, layer: Layer) -> Layer {
 fn place(edit budget: Budget, frame: Frame, edit stack: List<Layer>, layer: Layer) {
   claim budget.has_paid(old budget, weight(stack) - weight(old stack) - layer_weight(layer))
   claim roster(stack) == roster(old stack) + layer_roster(layer)
+  claim stack_count(stack) <= stack_count(old stack) + layer_count(layer)
   claim every view: View {
     every p: Point {
       frame.keeps(
@@ -156,6 +160,7 @@ fn place(edit budget: Budget, frame: Frame, edit stack: List<Layer>, layer: Laye
       weight(stack) + weight(freed[at..]) - weight(old stack) - layer_weight(layer),
     )
     invariant roster(stack) == roster(old stack) + roster(freed[..at])
+    invariant stack_count(stack) <= stack_count(old stack) + stack_count(freed[..at])
     invariant every view: View {
       every p: Point {
         frame.keeps(
@@ -175,6 +180,7 @@ fn place(edit budget: Budget, frame: Frame, edit stack: List<Layer>, layer: Laye
 fn merge_down(edit budget: Budget, frame: Frame, edit stack: List<Layer>, layer: Layer) {
   claim budget.has_paid(old budget, weight(stack) - weight(old stack) - layer_weight(layer))
   claim roster(stack) == roster(old stack) + layer_roster(layer)
+  claim stack_count(stack) <= stack_count(old stack) + layer_count(layer)
   claim every view: View {
     every p: Point {
       frame.keeps(

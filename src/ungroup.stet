@@ -4,8 +4,8 @@ part proofs/ungroup
 import ./bitmap { Bitmap, Point }
 import ./frame { Frame }
 import ./meaning {
-  Effect, is_inside, is_shown, layer_effect, has_inversion, layer_has_inversion, layer_roster,
-  layer_trace, marks_effect, roster, stack_effect, stack_trace,
+  layer_count, stack_count, Effect, is_inside, is_shown, layer_effect, has_inversion,
+  layer_has_inversion, layer_roster, layer_trace, marks_effect, roster, stack_effect, stack_trace,
 }
 import ./page { Layer, Marks, Paint, Role, View, view_of }
 import ./sheet { clipped }
@@ -26,6 +26,7 @@ pub fn ungroup(frame: Frame, group: Layer) -> List<Layer> fails Confines {
   }
 
   claim if succeeds { roster(result) == layer_roster(group) }
+  claim if succeeds { stack_count(result) == layer_count(group) - 1 }
 
   // Only an isolated group stays, and only if an inversion would get out at the point and in the
   // view that are named, and the role has no idle inversion there to cut away.
@@ -48,6 +49,7 @@ pub fn ungroup(frame: Frame, group: Layer) -> List<Layer> fails Confines {
 // Keeps one role's inversions from getting out of an isolated group's layers. Where they get out
 // depends only on that role's layers, so what's cut never has the other role's outline.
 fn sealed(layers: [Layer], role: Role, window: Bitmap?) -> List<Layer> fails Confines {
+  claim if succeeds { stack_count(result) == stack_count(layers) }
   claim if succeeds {
     roster(result) == roster(layers) and adds_no_inversion(result, layers)
   }
@@ -111,6 +113,7 @@ spec fn is_trimmed(after: [Layer], before: [Layer], role: Role, is_cut: Bool, p:
 // Cuts each pixel of an area from the role's lowest inversion there, if that's idle. Returns the
 // layers, and the pixels that were cut.
 fn trim_stack(layers: [Layer], role: Role, area: Bitmap) -> (List<Layer>, Bitmap) {
+  claim stack_count(result.0) == stack_count(layers)
   claim roster(result.0) == roster(layers) and adds_no_inversion(result.0, layers)
   claim every p: Point {
     result.1.has(p) == (area.has(p) and has_idle(layers, role, p))
@@ -120,6 +123,7 @@ fn trim_stack(layers: [Layer], role: Role, area: Bitmap) -> (List<Layer>, Bitmap
 
   var trimmed = List<Layer>(), cut_away = Bitmap(), bare = copy area
   for at, layer in layers {
+    invariant stack_count(trimmed) == stack_count(layers[..at])
     invariant roster(trimmed) == roster(layers[..at]) and adds_no_inversion(trimmed, layers[..at])
     invariant every p: Point {
       cut_away.has(p) == (area.has(p) and has_idle(layers[..at], role, p))
@@ -144,6 +148,7 @@ fn trim_stack(layers: [Layer], role: Role, area: Bitmap) -> (List<Layer>, Bitmap
 
 fn trim_layer(layer: Layer, role: Role, area: Bitmap) -> (Layer, Bitmap) {
   claim layer_roster(result.0) == layer_roster(layer)
+    and layer_count(result.0) == layer_count(layer)
   claim every p: Point {
     result.1.has(p) == (area.has(p) and layer_has_idle(layer, role, p))
   }
@@ -184,7 +189,7 @@ spec fn adds_no_inversion(after: [Layer], before: [Layer]) -> Bool {
 }
 
 fn cut_all(layers: [Layer], mask: Bitmap?) -> List<Layer> {
-  claim roster(result) == roster(layers)
+  claim roster(result) == roster(layers) and stack_count(result) == stack_count(layers)
   claim every view: View {
     every p: Point {
       has_inversion(result, view, p) == (is_inside(mask, p) and has_inversion(layers, view, p))
@@ -208,6 +213,7 @@ fn cut_all(layers: [Layer], mask: Bitmap?) -> List<Layer> {
 // Returns the part of a layer that's inside an area.
 fn cut(layer: Layer, area: Bitmap) -> Layer {
   claim result.role() == layer.role() and layer_roster(result) == layer_roster(layer)
+  claim layer_count(result) == layer_count(layer)
   claim every view: View {
     every p: Point {
       layer_has_inversion(result, view, p) == (area.has(p) and layer_has_inversion(layer, view, p))
