@@ -1,6 +1,6 @@
 // Refuses a step that keeps the picture, but would make the file heavier than it was.
 import ./frame { Frame }
-import ./merge { merge }
+import ./merge { has_obstacle, merge }
 import ./page { Layer }
 import ./page_file { layer_weight, size_of, weight }
 import ./ungroup { ungroup }
@@ -30,6 +30,10 @@ pub fn Budget.merge(
     @has_paid(old self, layer_weight(result) - layer_weight(lower) - layer_weight(upper))
   } else {
     self == old self
+  }
+
+  claim if fails {
+    @spare_bytes is not none or has_obstacle(frame, beneath, lower, upper)
   }
 
   merged = merge(frame, beneath, lower, upper)

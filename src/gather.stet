@@ -8,6 +8,7 @@ import ./meaning {
   layer_count, stack_count, can_pass, has_inversion, is_black, is_inside, layer_roster, layer_trace,
   overlap_at, roster, stack_effect, stack_trace, stack_touches, touches,
 }
+import ./merge { has_obstacle }
 import ./overlap { first_overlap, lowest_in_reach }
 import ./page { Layer, Page, View, count_layers }
 import ./page_file { layer_weight, weight }
@@ -142,6 +143,17 @@ fn gather_down(edit budget: Budget, frame: Frame, edit stack: List<Layer>, layer
       and can_pass(frame.window, (old stack)[at + 1..], layer)
   }
 
+  // Unless bytes are short, it only stays above a layer in its reach if there's a real obstacle.
+  claim every at in 0..(old stack).size {
+    if budget.spare_bytes is none
+        and can_pass(frame.window, (old stack)[at + 1..], layer)
+        and every lower in 0..=at {
+          layer_roster(stack[lower]) == layer_roster((old stack)[lower])
+        } {
+      has_obstacle(frame, (old stack)[..at], (old stack)[at], layer)
+    }
+  }
+
   claim budget.has_paid(old budget, weight(stack) - weight(old stack) - layer_weight(layer))
   claim is_permutation(roster(stack), roster(old stack) + layer_roster(layer))
   claim stack_count(stack) <= stack_count(old stack) + layer_count(layer)
@@ -155,7 +167,13 @@ fn gather_down(edit budget: Budget, frame: Frame, edit stack: List<Layer>, layer
     }
   }
 
-  for at in lowest_in_reach(first_overlap(frame.window, stack, layer))..stack.size {
+  lowest = lowest_in_reach(first_overlap(frame.window, stack, layer))
+  prove every at in 0..lowest { not can_pass(frame.window, stack[at + 1..], layer) }
+  for at in lowest..stack.size {
+    invariant every tried in lowest..at {
+      budget.spare_bytes is not none or has_obstacle(frame, stack[..tried], stack[tried], layer)
+    }
+
     merged = budget.merge(frame, stack[..at], stack[at], layer) catch _ { continue }
     prove can_pass(frame.window, stack[at + 1..], layer)
     proof names_are_kept(stack, at, merged, layer)

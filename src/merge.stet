@@ -68,6 +68,10 @@ spec fn pair_effect(lower: Layer, upper: Layer, view: View, p: Point) -> Effect 
 
 spec fn trace_of(effect: Effect) -> Trace { Trace { effect, has_inversion: effect == :invert } }
 
+pub spec fn has_obstacle(frame: Frame, beneath: [Layer], lower: Layer, upper: Layer) -> Bool {
+  any obstacle: Obstacle { is_in_the_way(obstacle, frame, beneath, lower, upper) }
+}
+
 spec fn is_in_the_way(
   obstacle: Obstacle,
   frame: Frame,
