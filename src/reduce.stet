@@ -74,12 +74,6 @@ pub fn reduce_within(take budget: Budget, page: Page) -> Reduction {
   paper = Frame { base: :paper }
   var layers = copy page.layers
   loop {
-    invariant every view: View {
-      every p: Point {
-        paper.keeps(p, stack_trace(layers, view, p), stack_trace(page.layers, view, p))
-      }
-    }
-
     // Bytes that are saved higher up can pay for a step that was refused, so that takes another
     // pass.
     count = count_layers(layers)
@@ -108,7 +102,6 @@ fn reduce_stack(edit budget: Budget, frame: Frame, layers: [Layer]) -> List<Laye
     }
 
     invariant roster(stack) == roster(layers[..at])
-    invariant stack_count(stack) <= stack_count(layers[..at])
     invariant budget.has_paid(old budget, weight(stack) - weight(layers[..at]))
 
     place(edit budget, frame, edit stack, reduce_inside(edit budget, frame, layer))

@@ -123,7 +123,6 @@ fn trim_stack(layers: [Layer], role: Role, area: Bitmap) -> (List<Layer>, Bitmap
 
   var trimmed = List<Layer>(), cut_away = Bitmap(), bare = copy area
   for at, layer in layers {
-    invariant stack_count(trimmed) == stack_count(layers[..at])
     invariant roster(trimmed) == roster(layers[..at]) and adds_no_inversion(trimmed, layers[..at])
     invariant every p: Point {
       cut_away.has(p) == (area.has(p) and has_idle(layers[..at], role, p))

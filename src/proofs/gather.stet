@@ -11,6 +11,8 @@ proof fn untouched_by_stack(layers: [Layer], view: View, p: Point) {
   if layers.size > 0 {
     top = layers.size - 1
     untouched_by_stack(layers[..top], view, p)
+
+    // The top layer may be a group, so these two lemmas rest on each other.
     untouched_by_layer(layers[top], view, p)
   }
 }
