@@ -1,7 +1,13 @@
 # Notes
 
 ## Open questions
-None.
+- **Should a group stay when dissolving it would change a kept layer?** The ticket for `--keep` asks
+  for a kept layer's groups to be "dissolved as usual". But that cuts the layer to the group's mask, or
+  trims an inversion, against rule 12, and leaving it whole would change the picture, against rules 1
+  to 3. For now the group stays, in just those cases, and the report says why.
+- **Should an inversion above a kept layer still merge with paint?** It then becomes the pixels that it
+  gave, so the merged layer can hold a negative of the kept words after they're replaced. For now it
+  does, since "the other layers merge as usual". Keeping the inversion too prevents it.
 
 ## Rules that must always hold
 1. With all lettering shown, the page has exactly the pixels that it had.
@@ -24,6 +30,10 @@ None.
 9. No layer ever passes one that it overlaps, even where the picture wouldn't change.
 10. With `--gather`, rules 1 to 8 hold too, every drawing's name is kept on a layer of its own kind,
     and the page never has more layers than it would without the option.
+11. A kept layer is never merged with another, with or without `--gather`, even if either is blank.
+    A layer is kept if it isn't a group, and its own name is exactly one that was given to `--keep`.
+12. A kept layer is saved just as it was drawn, with the same names, pixels, pattern and mask. That
+    includes whatever its own mask or a group's mask hides.
 
 ## Other rules
 - Layers merge two at a time. Without `--gather`, only neighbors do, and layers are never reordered,
@@ -47,15 +57,21 @@ None.
 - An inversion that merges with paint becomes the pixels that it gave, so it won't invert lettering
   that's moved there later. On bare paper they're black, or white where two inversions cancel.
 - When an isolated group is dissolved, each pixel where one kind's inversions would get out is cut
-  from the lowest of them, if that has no paint beneath it in the group. Nothing else is cut, and no
-  inversion is added, to get rid of a group.
+  from the lowest of them that isn't kept, if that has no paint beneath it in the group. Nothing else
+  is cut, and no inversion is added, to get rid of a group.
+- A group stays if its mask is all that hides a pixel which a kept layer in it paints or inverts. The
+  report names the highest such layer, unless an inversion would get out too. What the layer's own mask
+  or an outer group's hides doesn't count, nor does the space between a tone's dots.
+- Between two layers of one kind, "is kept" comes before any reason of inversion or weight, and names
+  the upper one if both are kept. A kept layer gets the same `can't pass` line as any other.
 - A merge is judged by the two layers, those beneath them and the masks of the groups around them. So
   what prevents it may be at a pixel that a higher layer covers, but never at one that's masked out.
 - If nothing can be merged, the page is saved all the same.
 - `reduce` refuses, with exit code 2, if standard output is its page or its output, since the report
   would damage that. So only `render` and `pack` can save to /dev/stdout.
 - A name that's taken is the last thing to be refused: after an input that's invalid or can't be read,
-  a report that would be printed into a page, and an output that is the input.
+  a `--keep` that matches no layer, a report that would be printed into a page, and an output that is
+  the input, in that order.
 - /dev/stdout and /dev/stderr need no `--replace`, whatever file the shell has connected them to.
   Another descriptor, such as /dev/fd/3, needs it if its file isn't empty.
 - A folder, a named pipe or a loop of links as the output gives 3, with or without `--replace`.
