@@ -1,5 +1,7 @@
-// Where a stack of layers is in its page, which decides how much of it can be seen.
+// Where a stack of layers is in its page, which decides how much of it can be seen, and which of
+// its layers mustn't change.
 import ./bitmap { Bitmap, Point }
+import ./kept { Kept }
 import ./meaning { Trace, is_inside, seen_on }
 import ./page { Base, Blend, base_of }
 import ./sheet { clipped }
@@ -7,6 +9,7 @@ import ./sheet { clipped }
 pub data Frame {
   base: Base,
   window: Bitmap? = none,  // The masks of the groups around the stack hide all that's outside this.
+  kept: Kept = Kept {},
 }
 
 // Says whether a pixel of some new layers can stand for the old ones'. White isn't clear, even on
@@ -24,11 +27,11 @@ pub spec fn Frame.keeps(self, p: Point, after: Trace, before: Trace) -> Bool {
 
 // Returns the frame of the layers in a group that stands in this one.
 pub fn Frame.inside(self, blend: Blend, mask: Bitmap?) -> Frame {
-  claim result.base == base_of(blend)
+  claim result.base == base_of(blend) and identical(result.kept, @kept)
   claim every p: Point {
     is_inside(result.window, p) == (is_inside(@window, p) and is_inside(mask, p))
   }
 
   window = if mask is some(area) { some(clipped(area, @window)) } else { @window }
-  Frame { base: base_of(blend), window }
+  Frame { base: base_of(blend), window, kept: @kept }
 }

@@ -4,6 +4,7 @@ part proofs/gather
 import ./bitmap { Point }
 import ./budget { Budget }
 import ./frame { Frame }
+import ./kept { Kept }
 import ./meaning {
   layer_count, stack_count, can_pass, has_inversion, is_black, is_inside, layer_roster, layer_trace,
   overlap_at, roster, stack_effect, stack_trace, stack_touches, touches,
@@ -16,7 +17,7 @@ import ./reduce { Reduction, reduce, reduce_within }
 
 // This goes on from the page that `reduce` gives, so it can't end with more layers. Like `reduce`,
 // it only counts the bytes of each step if taking them all makes the file heavier than `max_bytes`.
-pub fn gather(page: Page, max_bytes: Size) -> Reduction {
+pub fn gather(page: Page, max_bytes: Size, kept: Kept = Kept {}) -> Reduction {
   // Every pixel stays the same: with all lettering shown, with it hidden, and with only it shown.
   claim every view: View {
     every p: Point { is_black(result.page, view, p) == is_black(page, view, p) }
@@ -35,18 +36,18 @@ pub fn gather(page: Page, max_bytes: Size) -> Reduction {
   claim is_permutation(roster(result.page.layers), roster(page.layers))
 
   // It never leaves more layers than `reduce` alone would.
-  claim stack_count(result.page.layers) <= stack_count(reduce(page, max_bytes).page.layers)
+  claim stack_count(result.page.layers) <= stack_count(reduce(page, max_bytes, kept).page.layers)
 
   claim result.page.width == page.width and result.page.height == page.height
   claim page_file.encode(result.page).size <= max_bytes
 
-  reduced = reduce(page, max_bytes).page
-  fullest = gather_within(Budget { spare_bytes: none }, reduced)
+  reduced = reduce(page, max_bytes, kept).page
+  fullest = gather_within(Budget { spare_bytes: none }, reduced, kept)
   if page_file.encode(fullest.page).size <= max_bytes { return fullest }
-  gather_within(Budget { spare_bytes: max_bytes - page_file.encode(reduced).size }, reduced)
+  gather_within(Budget { spare_bytes: max_bytes - page_file.encode(reduced).size }, reduced, kept)
 }
 
-pub fn gather_within(budget: Budget, page: Page) -> Reduction {
+pub fn gather_within(budget: Budget, page: Page, kept: Kept = Kept {}) -> Reduction {
   claim result.budget.has_paid(budget, weight(result.page.layers) - weight(page.layers))
   claim is_permutation(roster(result.page.layers), roster(page.layers))
   claim stack_count(result.page.layers) <= stack_count(page.layers)
@@ -61,8 +62,8 @@ pub fn gather_within(budget: Budget, page: Page) -> Reduction {
     }
   }
 
-  paper = Frame { base: :paper }
-  var done = Reduction { page, budget }
+  paper = Frame { base: :paper, kept }
+  var done = Reduction { page, budget, kept }
   loop {
     invariant done.budget.has_paid(budget, weight(done.page.layers) - weight(page.layers))
     invariant stack_count(done.page.layers) <= stack_count(page.layers)
@@ -75,7 +76,7 @@ pub fn gather_within(budget: Budget, page: Page) -> Reduction {
 
     // Every step takes a layer away, so a round that leaves as many has changed nothing.
     count = count_layers(done.page.layers)
-    done = reduce_within(done.budget, done.page)
+    done = reduce_within(done.budget, done.page, kept)
     done.page.layers = gather_stack(edit done.budget, paper, done.page.layers)
     if count_layers(done.page.layers) == count { return done }
   }

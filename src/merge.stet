@@ -11,6 +11,7 @@ import ./sheet { Sheet, clipped }
 pub type Obstacle =
   | group
   | different_roles
+  | kept
   | inverts_other_role(Point)
   | inverts_outside_group(Point)
 
@@ -45,6 +46,7 @@ pub fn merge(frame: Frame, beneath: [Layer], lower: Layer, upper: Layer) -> Laye
 
   (some(role), some(upper_role)) = (lower.role(), upper.role()) else fail Obstacle.group
   if role != upper_role { fail Obstacle.different_roles }
+  if frame.kept.has(lower) or frame.kept.has(upper) { fail Obstacle.kept }
 
   name = lower.name
   merged_names = lower.merged_names + [upper.name] + copy upper.merged_names
@@ -82,6 +84,7 @@ spec fn is_in_the_way(
   :drawing(role, _) = lower.content else return obstacle == :group
   :drawing(upper_role, _) = upper.content else return obstacle == :group
   if role != upper_role { return obstacle == :different_roles }
+  if frame.kept.has(lower) or frame.kept.has(upper) { return obstacle == :kept }
   cannot_be_one_layer(
     obstacle,
     frame,

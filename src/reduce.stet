@@ -2,6 +2,7 @@
 import ./bitmap { Point }
 import ./budget { Budget }
 import ./frame { Frame }
+import ./kept { Kept }
 import ./meaning {
   layer_count, stack_count, has_inversion, is_black, is_inside, layer_roster, layer_trace, roster,
   stack_effect, stack_trace,
@@ -9,14 +10,14 @@ import ./meaning {
 import ./page { Layer, Page, View, count_layers }
 import ./page_file { layer_weight, weight }
 
-pub data Reduction { page: Page, budget: Budget }
+pub data Reduction { page: Page, budget: Budget, kept: Kept }
 
 // `max_bytes` is the size of the file that the page came from. Another program may have written
 // that less tightly than this one would, and the difference can pay for merges.
 //
 // A step that adds bytes is often paid for by those that it leads to, so this first takes every
 // step, and only counts the bytes of each if the file as a whole got heavier.
-pub fn reduce(page: Page, max_bytes: Size) -> Reduction {
+pub fn reduce(page: Page, max_bytes: Size, kept: Kept = Kept {}) -> Reduction {
   // Every pixel stays the same: with all lettering shown, with it hidden, and with only it shown.
   claim every view: View {
     every p: Point { is_black(result.page, view, p) == is_black(page, view, p) }
@@ -48,15 +49,15 @@ pub fn reduce(page: Page, max_bytes: Size) -> Reduction {
   claim result.page.width == page.width and result.page.height == page.height
   claim page_file.encode(result.page).size <= max_bytes
 
-  fullest = reduce_within(Budget { spare_bytes: none }, page)
+  fullest = reduce_within(Budget { spare_bytes: none }, page, kept)
   if page_file.encode(fullest.page).size <= max_bytes { return fullest }
   spare_bytes = Size.of(max_bytes - page_file.encode(page).size)
     else panic("no file holds a page in fewer bytes than `encode` takes")
 
-  reduce_within(Budget { spare_bytes }, page)
+  reduce_within(Budget { spare_bytes }, page, kept)
 }
 
-pub fn reduce_within(take budget: Budget, page: Page) -> Reduction {
+pub fn reduce_within(take budget: Budget, page: Page, kept: Kept = Kept {}) -> Reduction {
   claim result.budget.has_paid(old budget, weight(result.page.layers) - weight(page.layers))
   claim roster(result.page.layers) == roster(page.layers)
   claim stack_count(result.page.layers) <= stack_count(page.layers)
@@ -71,7 +72,7 @@ pub fn reduce_within(take budget: Budget, page: Page) -> Reduction {
     }
   }
 
-  paper = Frame { base: :paper }
+  paper = Frame { base: :paper, kept }
   var layers = copy page.layers
   loop {
     // Bytes that are saved higher up can pay for a step that was refused, so that takes another
@@ -81,7 +82,7 @@ pub fn reduce_within(take budget: Budget, page: Page) -> Reduction {
     if budget.spare_bytes is none or count_layers(layers) == count { break }
   }
 
-  Reduction { page: Page { width: page.width, height: page.height, layers }, budget }
+  Reduction { page: Page { width: page.width, height: page.height, layers }, budget, kept }
 }
 
 fn reduce_stack(edit budget: Budget, frame: Frame, layers: [Layer]) -> List<Layer> {

@@ -21,7 +21,7 @@ pub fn report(
 ) -> Text {
   var out = "Before: {describe_totals(before)}\nAfter:  {describe_totals(after)}\n"
   if not reduction.page.layers.is_empty() { out.add("\nFrom the top down:\n") }
-  paper = Frame { base: :paper }
+  paper = Frame { base: :paper, kept: reduction.kept }
   add_stack(edit out, reduction.budget, paper, reduction.page.layers, "", is_gathered)
   out
 }
@@ -117,7 +117,7 @@ fn why_apart(budget: Budget, frame: Frame, beneath: [Layer], lower: Layer, upper
   var trial = copy budget
   _ = trial.merge(frame, beneath, lower, upper) catch e {
     return match e {
-      Obstacle(obstacle) => describe_obstacle(obstacle, lower, upper)
+      Obstacle(obstacle) => describe_obstacle(obstacle, frame, lower, upper)
       Heavier(growth) => "merging them {describe_growth(growth)}"
     }
   }
@@ -125,11 +125,12 @@ fn why_apart(budget: Budget, frame: Frame, beneath: [Layer], lower: Layer, upper
   panic("a reduced page has no merge left to make")
 }
 
-fn describe_obstacle(obstacle: Obstacle, lower: Layer, upper: Layer) -> Text {
+fn describe_obstacle(obstacle: Obstacle, frame: Frame, lower: Layer, upper: Layer) -> Text {
   inverter = quoted(if upper.content is :drawing(_, :invert(_)) { upper.name } else { lower.name })
   match obstacle {
     :group => "{quoted(if upper.role() is none { upper.name } else { lower.name })} stays a group"
     :different_roles => "lettering is never merged with artwork"
+    :kept => "{quoted(if frame.kept.has(upper) { upper.name } else { lower.name })} is kept"
     :inverts_other_role(point) if upper.role() == :artwork => {
       "{inverter} inverts lettering at {point}, and no paint there suits it both shown and hidden"
     }

@@ -1,0 +1,80 @@
+import ./gather { gather }
+import ./page { Page }
+import ./page_file
+import ./reduce { Reduction, reduce }
+import ./report { Totals, report }
+import ./sample_pages { strip_page }
+import ./sketch
+
+fn keeping(names: [Text], sample: Page, gathers: Bool = false) -> Reduction {
+  (size, kept) = (page_file.encode(sample).size, Kept { names: Set.of(names) })
+  if gathers { gather(sample, size, kept) } else { reduce(sample, size, kept) }
+}
+
+fn names_left(reduction: Reduction) -> List<Text> { reduction.page.layers.map(layer => layer.name) }
+
+fn report_on(reduction: Reduction) -> Text {
+  totals = Totals { layers: 0, bytes: 0 }
+  report(totals, totals, reduction)
+}
+
+const balloon = "paint Balloon lettering; white rect 0 0 6 1;"
+const words = "paint Words lettering; black rect 2 0 3 1;"
+
+test "a kept layer merges with nothing, even if it or its neighbor is blank" {
+  own = each("paint Words lettering;", words, words + "mask rect 2 0 1 1;")
+  other = each("paint Blank lettering;", balloon)
+  sample = strip_page(each(other + own, own + other))
+  expect keeping(["Words"], sample, each(false, true)).page == sample
+}
+
+test "nor does a kept tone join one with the same dots" {
+  sample = strip_page("tone Sky black x.; area rect 0 0 4 1; tone Sea black x.; area rect 4 0 4 1")
+  expect keeping([each("Sky", "Sea")], sample, each(false, true)).page == sample
+}
+
+test "only a drawing's own name counts, letter for letter" {
+  var sample = strip_page("paint a; group Words; paint words; paint \"Words \"; end; paint b")
+  sample.layers[2].merged_names = ["Words"]
+  expect names_left(keeping(["Words"], sample)) == ["a"]
+}
+
+test "every layer with the name is kept, at any depth, and the others merge" {
+  sample = strip_page("paint a; paint b; {words} group g; group h isolated; {words} end; end")
+  expect names_left(keeping(["Words"], sample)) == ["a", "Words", "Words"]
+}
+
+test "a layer gathers past a kept one, unless they overlap" {
+  (x, expected) = each((1, "Balloon Words"), (2, "Balloon Words Sigh"))
+  sample = strip_page("{balloon} {words} paint Sigh lettering; black rect {x} 0 1 1")
+  expect names_left(keeping(["Words"], sample, gathers: true)).join(" ") == expected
+}
+
+test "being kept is the reason before an inversion, and the upper layer is named if both are" {
+  sample = strip_page("{words} paint Line; black rect 0 0 1 1; invert Flash; area rect 2 0 1 1")
+  expect report_on(keeping([], sample)).contains(`apart from "Line": "Flash" inverts lettering`)
+  expect report_on(keeping(["Line"], sample)).contains(`apart from "Line": "Line" is kept`)
+  expect report_on(keeping(["Line", "Flash"], sample))
+    .contains(`apart from "Line": "Flash" is kept`)
+}
+
+test "it's the reason before weight too" {
+  sample = sketch.parse("""
+    page 256 64
+    tone Sky black x../.x./..x
+      area rect 0 0 256 64
+    tone Sea black xx.../.....
+      area rect 0 0 256 64
+    """)
+
+  expect report_on(keeping([], sample)).contains(`apart from "Sky": merging them would add`)
+  expect report_on(keeping(["Sea"], sample)).contains(`apart from "Sky": "Sea" is kept`)
+}
+
+test "but not between lettering and artwork, or beside a group" {
+  inset =
+    "group Inset isolated; paint Sign; black rect 7 0 1 1; invert Glow lettering; area rect 7 0 1 1"
+  text = report_on(keeping(["Words"], strip_page("paint Sky; {words} {inset}; end")))
+  expect text.contains(`apart from "Sky": lettering is never merged with artwork`)
+  expect text.contains(`apart from "Words": "Inset" stays a group`)
+}
