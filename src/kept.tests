@@ -78,3 +78,43 @@ test "but not between lettering and artwork, or beside a group" {
   expect text.contains(`apart from "Sky": lettering is never merged with artwork`)
   expect text.contains(`apart from "Words": "Inset" stays a group`)
 }
+
+// A group whose mask shows the left half of the strip, with each blend in turn.
+fn panel() -> Text { "group Panel {each("", "isolated")}; mask rect 0 0 4 1;" }
+
+test "a group stays if its mask is all that hides part of a kept layer" {
+  sample = strip_page("{panel()} {balloon} {words} end")
+  reduction = keeping(["Words"], sample, each(false, true))
+  expect reduction.page == sample
+  expect report_on(reduction)
+    .contains(`stays a group: "Words" is kept, and the group's mask hides it at (4, 0)`)
+}
+
+test "the highest such layer is named" {
+  expect report_on(keeping(["Words", "Balloon"], strip_page("{panel()} {balloon} {words} end")))
+    .contains(`stays a group: "Words" is kept`)
+}
+
+test "otherwise the group is dissolved, and only its other layers are cut" {
+  own = each(
+    "paint Words lettering;",
+    "paint Words lettering; black rect 2 0 2 1;",
+    words + "mask rect 0 0 4 1;",
+    "tone Words black xx...... lettering; area rect 0 0 8 1;",
+  )
+
+  expect keeping(["Words"], strip_page("{panel()} {balloon} {own} end")).page
+    == strip_page("paint Balloon lettering; white rect 0 0 4 1; {own}")
+}
+
+test "of two masks that hide the same part, only the outer one's group stays" {
+  sample = strip_page("{panel()} group Speech; mask rect 1 0 3 1; {words} end; end")
+  expect keeping(["Words"], sample).page.layers[0].content is :group(_, inner)
+    and inner == strip_page(words).layers
+}
+
+test "a group that stays takes on the mask of one that's dissolved around it" {
+  inside = "paint Words lettering; black rect 0 0 8 1; end;"
+  sample = strip_page("{panel()} group Speech; mask rect 2 0 4 1; {inside} end")
+  expect keeping(["Words"], sample).page == strip_page("group Speech; mask rect 2 0 2 1; {inside}")
+}

@@ -6,7 +6,7 @@ import ./sheet { clipped }
 
 // Returns the pixels of the window that a layer paints or inverts. A group has those of all its
 // layers, whatever they add up to.
-fn footprint(layer: Layer, window: Bitmap?) -> Bitmap {
+pub fn footprint(layer: Layer, window: Bitmap?) -> Bitmap {
   claim every p: Point {
     result.has(p) == (is_inside(window, p) and touches(layer, p))
   }

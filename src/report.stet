@@ -6,7 +6,7 @@ import ./merge { Obstacle }
 import ./overlap { first_overlap, lowest_in_reach }
 import ./page { Content, Layer, Role }
 import ./reduce { Reduction }
-import ./ungroup { Confines }
+import ./ungroup { Confines, HidesKept }
 
 pub data Totals { layers: Int, bytes: Int }
 
@@ -148,6 +148,8 @@ fn why_grouped(budget: Budget, frame: Frame, group: Layer) -> Text {
       Confines(leak) => {
         "without it, an inversion would get out at {leak.point} {describe_shown(leak.role)}"
       }
+      HidesKept(part) =>
+        "{quoted(part.name)} is kept, and the group's mask hides it at {part.point}"
       Heavier(growth) => "ungrouping it {describe_growth(growth)}"
     }
   }

@@ -6,14 +6,19 @@ import ./frame { Frame }
 import ./meaning {
   layer_count, stack_count, Effect, is_inside, is_shown, layer_effect, has_inversion,
   layer_has_inversion, layer_roster, layer_trace, marks_effect, roster, stack_effect, stack_trace,
+  touches,
 }
+import ./overlap { footprint }
 import ./page { Layer, Marks, Paint, Role, View, view_of }
 import ./sheet { clipped }
 
 // Without its group, an inversion would reach further at this point, with just this role shown.
 pub data Confines { role: Role, point: Point }
 
-pub fn ungroup(frame: Frame, group: Layer) -> List<Layer> fails Confines {
+// The group's mask is all that hides this point of a kept layer, which can't be cut to fit.
+pub data HidesKept { name: Text, point: Point }
+
+pub fn ungroup(frame: Frame, group: Layer) -> List<Layer> fails Confines | HidesKept {
   require group.content is :group(_, _)
   claim if succeeds {
     every view: View {
@@ -28,8 +33,8 @@ pub fn ungroup(frame: Frame, group: Layer) -> List<Layer> fails Confines {
   claim if succeeds { roster(result) == layer_roster(group) }
   claim if succeeds { stack_count(result) == layer_count(group) - 1 }
 
-  // Only an isolated group stays, and only if an inversion would get out at the point and in the
-  // view that are named, and the role has no idle inversion there to cut away.
+  // A group only stays for an inversion if it's isolated, and one would get out at the point and in
+  // the view that are named, and the role has no idle inversion there to cut away.
   claim if fails Confines { role, point } {
     group.content is :group(:isolated, inner)
       and is_inside(frame.window, point)
@@ -38,12 +43,22 @@ pub fn ungroup(frame: Frame, group: Layer) -> List<Layer> fails Confines {
       and not has_idle(inner, role, point)
   }
 
+  // It only stays for its mask if that hides the named point of a kept layer, and no other does.
+  claim if fails HidesKept { name, point } {
+    group.content is :group(_, inner)
+      and is_inside(frame.window, point)
+      and not is_inside(group.mask, point)
+      and any layer in inner {
+        layer.name == name and frame.kept.has(layer) and touches(layer, point)
+      }
+  }
+
   :group(blend, layers) = group.content else panic("only a group is ungrouped")
-  if blend == :pass_through { return cut_all(layers, group.mask) }
+  if blend == :pass_through { return cut_all(frame, layers, group.mask) }
 
   window = frame.inside(blend, group.mask).window
   prove every p: Point { views_agree(layers, p) } by { stack_views_agree(layers, p) }
-  cut_all(sealed(sealed(layers, :artwork, window), :lettering, window), group.mask)
+  cut_all(frame, sealed(sealed(layers, :artwork, window), :lettering, window), group.mask)
 }
 
 // Keeps one role's inversions from getting out of an isolated group's layers. Where they get out
@@ -187,24 +202,35 @@ spec fn adds_no_inversion(after: [Layer], before: [Layer]) -> Bool {
   }
 }
 
-fn cut_all(layers: [Layer], mask: Bitmap?) -> List<Layer> {
-  claim roster(result) == roster(layers) and stack_count(result) == stack_count(layers)
-  claim every view: View {
-    every p: Point {
-      has_inversion(result, view, p) == (is_inside(mask, p) and has_inversion(layers, view, p))
-    }
+fn cut_all(frame: Frame, layers: [Layer], mask: Bitmap?) -> List<Layer> fails HidesKept {
+  claim if succeeds {
+    roster(result) == roster(layers) and stack_count(result) == stack_count(layers)
   }
 
-  claim every view: View {
-    every p: Point {
-      stack_effect(result, view, p)
-        == if is_inside(mask, p) { stack_effect(layers, view, p) } else { :clear }
+  claim if succeeds {
+    every view: View {
+      every p: Point {
+        if is_inside(frame.window, p) {
+          has_inversion(result, view, p) == (is_inside(mask, p) and has_inversion(layers, view, p))
+            and stack_effect(result, view, p)
+              == if is_inside(mask, p) { stack_effect(layers, view, p) } else { :clear }
+        }
+      }
     }
   }
 
   area = mask else return copy layers
+  for layer in reverse layers {
+    if not frame.kept.has(layer) { continue }
+    var hidden = footprint(layer, frame.window)
+    hidden.remove(area)
+    if hidden.sample() is some(point) { fail HidesKept { name: layer.name, point } }
+  }
+
   var pieces = List<Layer>()
-  for layer in layers { pieces.push(cut(layer, area)) }
+  for layer in layers {
+    pieces.push(if frame.kept.has(layer) { layer } else { cut(layer, area) })
+  }
 
   pieces
 }

@@ -69,7 +69,7 @@ fn needs_its_group(group: Layer, view: View, p: Point) -> Bool {
 }
 
 fn expect_right_ungrouping(group: Layer, points: [Point]) {
-  freed = ungroup(Frame { base: :paper }, group) catch leak {
+  freed = ungroup(Frame { base: :paper }, group) catch Confines(leak) {
     expect needs_its_group(group, view_of(leak.role), leak.point)
     return
   }
