@@ -118,3 +118,29 @@ test "a group that stays takes on the mask of one that's dissolved around it" {
   sample = strip_page("{panel()} group Speech; mask rect 2 0 4 1; {inside} end")
   expect keeping(["Words"], sample).page == strip_page("group Speech; mask rect 2 0 2 1; {inside}")
 }
+
+const flash = "invert Flash; area rect 0 0 8 1;"
+
+test "an isolated group stays if a kept inversion would get out" {
+  sample = strip_page("group Inset isolated; paint Line; black rect 0 0 2 1; {flash} end")
+  reduction = keeping(["Flash"], sample, each(false, true))
+  expect reduction.page == sample
+  expect report_on(reduction)
+    .contains("stays a group: without it, an inversion would get out at (2, 0)")
+}
+
+test "it's dissolved if the inversion has paint beneath it, or another can be cut instead" {
+  line = "paint Line; black rect 0 0 8 1;"
+  expect keeping(["Flash"], strip_page("group Inset isolated; {line} {flash} end")).page
+    == strip_page(line + flash)
+
+  glow = "invert Glow; area rect 0 0 8 1;"
+  expect keeping(["Flash"], strip_page("group Inset isolated; {flash} {glow} {flash} end")).page
+    == strip_page("{flash} invert Glow; {flash}")
+}
+
+test "an inversion that's cut inside a group that stays can then merge there" {
+  inside = "{words} paint Line; black rect 0 0 1 1; invert Flash; area rect 0 0 2 1;"
+  sample = strip_page("group Inset isolated; group Panel; mask rect 0 0 4 1; {inside} end; end")
+  expect report_on(keeping(["Words"], sample)).contains(`merged with "Flash"`)
+}
