@@ -1,9 +1,11 @@
 import ./gather { gather }
-import ./page { Page }
+import ./page { Page, View, count_layers }
 import ./page_file
 import ./reduce { Reduction, reduce }
 import ./report { Totals, report }
-import ./sample_pages { strip_page }
+import ./sample_pages {
+  Spread, all_layers, composed, random_kept, slow_is_kept, strip_page, telling_points,
+}
 import ./sketch
 
 fn keeping(names: [Text], sample: Page, gathers: Bool = false) -> Reduction {
@@ -143,4 +145,33 @@ test "an inversion that's cut inside a group that stays can then merge there" {
   inside = "{words} paint Line; black rect 0 0 1 1; invert Flash; area rect 0 0 2 1;"
   sample = strip_page("group Inset isolated; group Panel; mask rect 0 0 4 1; {inside} end; end")
   expect report_on(keeping(["Words"], sample)).contains(`merged with "Flash"`)
+}
+
+test "on any page, kept layers are as they were drawn, and so is every pixel" (
+  seed: u32,
+  spread: Spread,
+  gathers: Bool,
+) {
+  sample = spread.page(seed)
+  kept = random_kept(sample, seed)
+  saved = keeping(kept.names.keys(), sample, gathers).page
+  expect all_layers(saved.layers).filter(layer => slow_is_kept(kept, layer))
+    == all_layers(sample.layers).filter(layer => slow_is_kept(kept, layer))
+  for view in View.all {
+    for p in telling_points {
+      expect composed(saved.layers, view, p, :white) == composed(sample.layers, view, p, :white)
+    }
+  }
+}
+
+test "the file is still no heavier, and gathering leaves no more layers" (
+  seed: u32,
+  spread: Spread,
+) {
+  sample = spread.page(seed)
+  names = random_kept(sample, seed).names.keys()
+  (plain, gathered) = (keeping(names, sample).page, keeping(names, sample, gathers: true).page)
+  expect page_file.encode(plain).size <= page_file.encode(sample).size
+  expect page_file.encode(gathered).size <= page_file.encode(sample).size
+  expect count_layers(gathered.layers) <= count_layers(plain.layers)
 }

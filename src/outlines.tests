@@ -3,9 +3,10 @@
 // the same at every pixel, that role's reduced layers have to be too.
 import ./bitmap { Bitmap, Point }
 import ./gather { gather_within }
+import ./kept { Kept }
 import ./page { Layer, Marks, Page, Paint, Role }
 import ./reduce { reduce_within }
-import ./sample_pages { Limit, Pixel, busy_points, composed, random_page, strip_page }
+import ./sample_pages { Limit, Pixel, busy_points, composed, random_kept, random_page, strip_page }
 
 fn does_at(layer: Layer, p: Point) -> List<Pixel> {
   Pixel.all.map(beneath => composed([layer], :everything, p, beneath))
@@ -19,10 +20,16 @@ fn has_outline(layers: [Layer], role: Role, points: [Point]) -> Bool {
   })
 }
 
-fn expect_no_outline(sample: Page, role: Role, limit: Limit, points: [Point]) {
+fn expect_no_outline(
+  sample: Page,
+  role: Role,
+  limit: Limit,
+  points: [Point],
+  kept: Kept = Kept {},
+) {
   expect not has_outline(sample.layers, role, points)
-  expect not has_outline(reduce_within(limit.budget, sample).page.layers, role, points)
-  expect not has_outline(gather_within(limit.budget, sample).page.layers, role, points)
+  expect not has_outline(reduce_within(limit.budget, sample, kept).page.layers, role, points)
+  expect not has_outline(gather_within(limit.budget, sample, kept).page.layers, role, points)
 }
 
 // Returns marks that cover every busy point: paint if the drawing paints the first, or else an
@@ -50,7 +57,9 @@ fn without_outlines(layers: [Layer], role: Role) -> List<Layer> {
 test "neither role takes on the other's outline" (seed: u32, role: Role, limit: Limit) {
   sample = random_page(seed)
   layers = without_outlines(sample.layers, role)
-  expect_no_outline(Page { ..sample, layers }, role, limit, busy_points())
+  for kept in [Kept {}, random_kept(sample, seed)] {
+    expect_no_outline(Page { ..sample, layers }, role, limit, busy_points(), kept)
+  }
 }
 
 test "nor does it in any isolated stack of five layers" {

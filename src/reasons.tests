@@ -3,12 +3,16 @@
 import ./bitmap { Bitmap, Point }
 import ./frame { Frame }
 import ./gather { gather_within }
+import ./kept { Kept }
 import ./merge { merge }
 import ./page { Base, Layer, Page, View }
 import ./page_file
 import ./reduce { reduce_within }
 import ./report { Totals, report }
-import ./sample_pages { Limit, Spread, composed, possible_pixels, slow_overlap, strip_page }
+import ./sample_pages {
+  Limit, Spread, composed, possible_pixels, random_kept, slow_is_kept, slow_overlap, slow_touches,
+  strip_page,
+}
 import ./samples { contains }
 import ./ungroup { ungroup }
 
@@ -57,6 +61,7 @@ type Surroundings {
   masks: List<Bitmap>,  // Those of the groups around it.
   spare_bytes: Int,     // How much lighter the saved file is than the one that was read.
   is_gathered: Bool,
+  kept: Kept,
 }
 
 fn Surroundings.shows(self, p: Point) -> Bool { @masks.all(mask => contains(mask, p)) }
@@ -64,7 +69,7 @@ fn Surroundings.shows(self, p: Point) -> Bool { @masks.all(mask => contains(mask
 fn Surroundings.frame(self) -> Frame {
   var window = @masks.first()
   for mask in @masks { window = window?.intersection(mask) }
-  Frame { base: @base, window }
+  Frame { base: @base, window, kept: @kept }
 }
 
 fn inverts(layers: [Layer], view: View, p: Point) -> Bool {
@@ -109,6 +114,8 @@ fn expect_apart(line: Str, beneath: [Layer], pair: [Layer], around: Surroundings
     expect groups.any(group => reason == "\"{group.name}\" stays a group")
   } else if pair[0].role() != pair[1].role() {
     expect reason == "lettering is never merged with artwork"
+  } else if pair.last_where(layer => slow_is_kept(around.kept, layer)) is some(kept) {
+    expect reason == "\"{kept.name}\" is kept"
   } else if reason.starts_with("merging") {
     merged = merge(around.frame(), beneath, pair[0], pair[1])
     expect_too_heavy(reason, "merging them", file_size([merged]) - file_size(pair), around)
@@ -124,10 +131,17 @@ fn expect_grouped(reason: Str, group: Layer, around: Surroundings) {
   }
 
   p = named_point(reason)
+  :group(_, inner) = group.content else panic("only a group has this reason")
+  if inner.first_where(layer => reason.starts_with("\"{layer.name}\"")) is some(hidden) {
+    expect reason == "\"{hidden.name}\" is kept, and the group's mask hides it at {p}"
+    expect slow_is_kept(around.kept, hidden) and slow_touches(hidden, p) and around.shows(p)
+    expect group.mask is some(mask) and not contains(mask, p)
+    return
+  }
+
   start = "without it, an inversion would get out at {p}"
   view: View = if reason == "{start} with the lettering hidden" { :artwork } else { :lettering }
   expect view == :artwork or reason == "{start} with only the lettering shown"
-  :group(_, inner) = group.content else panic("only a group has this reason")
   opened = Layer { ..group, content: :group(:pass_through, inner) }
   expect inverts([opened], view, p) and not inverts([group], view, p) and around.shows(p)
 }
@@ -173,17 +187,22 @@ fn expect_stack(reasons: Reasons, layers: [Layer], around: Surroundings) {
 }
 
 // Returns the report. No two of the page's layers may have the same name.
-fn judged_report(sample: Page, limit: Limit, is_gathered: Bool = false) -> Text {
+fn judged_report(
+  sample: Page,
+  limit: Limit,
+  is_gathered: Bool = false,
+  kept: Kept = Kept {},
+) -> Text {
   reduction = if is_gathered {
-    gather_within(limit.budget, sample)
+    gather_within(limit.budget, sample, kept)
   } else {
-    reduce_within(limit.budget, sample)
+    reduce_within(limit.budget, sample, kept)
   }
 
   totals = Totals { layers: 0, bytes: 0 }
   text = report(totals, totals, reduction, is_gathered)
   spare_bytes = file_size(sample.layers) - file_size(reduction.page.layers)
-  around = Surroundings { base: :paper, masks: [], spare_bytes, is_gathered }
+  around = Surroundings { base: :paper, masks: [], spare_bytes, is_gathered, kept }
   expect_stack(reasons_in(text), reduction.page.layers, around)
   text
 }
@@ -196,6 +215,23 @@ test "every reason is true of a gathered page, and none is missing" (seed: u32, 
   for spread in [Spread.busy, :scattered] {
     _ = judged_report(spread.page(seed), limit, is_gathered: true)
   }
+}
+
+test "every reason is true of a page with kept layers" (seed: u32, spread: Spread, limit: Limit) {
+  sample = spread.page(seed)
+  kept = random_kept(sample, seed)
+  _ = judged_report(sample, limit, is_gathered: false, kept)
+  if spread is :busy | :scattered { _ = judged_report(sample, limit, is_gathered: true, kept) }
+}
+
+test "the drawn pages give both reasons that name a kept layer" {
+  var all = ""
+  for seed in 0..20 {
+    sample = Spread.busy.page(u32(seed))
+    all.add(judged_report(sample, :unlimited, kept: random_kept(sample, u32(seed))))
+  }
+
+  expect all.contains("is kept\n") and all.contains("is kept, and the group's mask")
 }
 
 test "the drawn pages give each kind of line that gathering adds" {

@@ -2,6 +2,7 @@
 import random { Rng }
 import ./bitmap { Bitmap, Point }
 import ./budget { Budget }
+import ./kept { Kept }
 import ./page { Base, Blend, Ink, Layer, Marks, Page, Paint, Role, Tone, View }
 import ./pattern { Pattern }
 import ./samples { contains }
@@ -233,6 +234,28 @@ pub fn Spread.page(self, seed: u32) -> Page {
     :panel => panel_page(seed)
     :scattered => scattered_page(seed)
   }
+}
+
+// Lists these layers and those inside them, from the bottom up.
+pub fn all_layers(layers: [Layer]) -> List<Layer> {
+  layers.flat_map(layer => {
+    if layer.content is :group(_, inner) { all_layers(inner) + [layer] } else { [layer] }
+  })
+}
+
+// Some of these names are those of groups, which keep nothing.
+pub fn random_kept(sample: Page, seed: u32) -> Kept {
+  var rng = random.new(Int(seed) + 2), names = Set<Text>()
+  share = [0.1, 0.25, 0.5][rng.below(3)]
+  for layer in all_layers(sample.layers) {
+    if rng.chance(share) { names.add(layer.name) }
+  }
+
+  Kept { names }
+}
+
+pub fn slow_is_kept(kept: Kept, layer: Layer) -> Bool {
+  layer.content is :drawing(_, _) and kept.names.any(name => name == layer.name)
 }
 
 pub type Pixel = clear | black | white

@@ -4,9 +4,12 @@ import ./bitmap { Bitmap }
 import ./budget { Budget }
 import ./frame { Frame }
 import ./gather { gather_within }
+import ./kept { Kept }
 import ./page { Layer, Page }
 import ./reduce { Reduction, reduce_within }
-import ./sample_pages { Limit, random_page, scattered_page, slow_overlap }
+import ./sample_pages {
+  Limit, random_kept, random_page, scattered_page, slow_is_kept, slow_overlap,
+}
 
 // `masks` are those of the groups around the stack.
 fn slow_round(edit budget: Budget, frame: Frame, masks: List<Bitmap>, edit stack: List<Layer>) {
@@ -41,18 +44,21 @@ fn slow_round(edit budget: Budget, frame: Frame, masks: List<Bitmap>, edit stack
 fn can_merge(budget: Budget, frame: Frame, stack: [Layer], layer: Layer) -> Bool {
   var trial = copy budget
   top = stack.size - 1
+  if slow_is_kept(frame.kept, stack[top]) or slow_is_kept(frame.kept, layer) { return false }
   _ = trial.merge(frame, stack[..top], stack[top], layer) catch _ { return false }
   true
 }
 
-fn slow_gather(budget: Budget, sample: Page) -> Reduction {
-  var done = reduce_within(budget, sample)
-  slow_round(edit done.budget, Frame { base: :paper }, [], edit done.page.layers)
-  if done.page == sample { done } else { slow_gather(done.budget, done.page) }
+fn slow_gather(budget: Budget, sample: Page, kept: Kept) -> Reduction {
+  var done = reduce_within(budget, sample, kept)
+  slow_round(edit done.budget, Frame { base: :paper, kept }, [], edit done.page.layers)
+  if done.page == sample { done } else { slow_gather(done.budget, done.page, kept) }
 }
 
 test "gathering gives what the slow way does" (seed: u32, limit: Limit) {
   for sample in [random_page(seed), scattered_page(seed)] {
-    expect gather_within(limit.budget, sample) == slow_gather(limit.budget, sample)
+    for kept in [Kept {}, random_kept(sample, seed)] {
+      expect gather_within(limit.budget, sample, kept) == slow_gather(limit.budget, sample, kept)
+    }
   }
 }

@@ -1,5 +1,7 @@
 import ./page { Blend }
-import ./sample_pages { Pixel, busy_points, composed, random_page, strip_page }
+import ./sample_pages {
+  Pixel, busy_points, composed, random_kept, random_page, slow_is_kept, slow_touches, strip_page,
+}
 import ./samples { contains }
 
 fn ungrouped(lines: Str) -> List<Layer> {
@@ -57,26 +59,39 @@ fn reaches_paper(layers: [Layer], view: View, p: Point) -> Bool {
   composed(layers, view, p, :clear) == :clear and composed(layers, view, p, :white) == :black
 }
 
-// An inversion gets out here, and none that's shown is beneath the lowest paint.
-fn needs_its_group(group: Layer, view: View, p: Point) -> Bool {
+// An inversion gets out here, and any that's shown beneath the lowest paint is kept.
+fn needs_its_group(kept: Kept, group: Layer, view: View, p: Point) -> Bool {
   :group(:isolated, inner) = group.content else return false
   layers = layers_at([Layer { ..group, content: :group(:pass_through, inner) }], p)
-  lowest_paint = layers.find_where(layer => composed([layer], :everything, p, :clear) != :clear)
-    else return false
+  lowest_paint =
+    layers.find_where(layer => composed([layer], :everything, p, :clear) != :clear) else layers.size
 
-  reaches_paper(layers, view, p)
-    and not layers[..lowest_paint].any(layer => reaches_paper([layer], view, p))
+  reaches_paper(layers, view, p) and layers[..lowest_paint].all(layer => {
+    slow_is_kept(kept, layer) or not reaches_paper([layer], view, p)
+  })
 }
 
-fn expect_right_ungrouping(group: Layer, points: [Point]) {
-  freed = ungroup(Frame { base: :paper }, group) catch Confines(leak) {
-    expect needs_its_group(group, view_of(leak.role), leak.point)
+// Lists the group's kept layers that only its mask hides at a point.
+fn hidden_names(kept: Kept, group: Layer, p: Point) -> List<Text> {
+  (:group(_, inner), some(mask)) = (group.content, group.mask) else return []
+  inner
+    .filter(layer => slow_is_kept(kept, layer) and slow_touches(layer, p) and not contains(mask, p))
+    .map(layer => layer.name)
+}
+
+fn expect_right_ungrouping(group: Layer, points: [Point], kept: Kept = Kept {}) {
+  freed = ungroup(Frame { base: :paper, kept }, group) catch e {
+    match e {
+      Confines(leak) => expect needs_its_group(kept, group, view_of(leak.role), leak.point)
+      HidesKept(part) => expect hidden_names(kept, group, part.point).last() == part.name
+    }
+
     return
   }
 
   for p in points {
     for view in View.all {
-      expect not needs_its_group(group, view, p)
+      expect not needs_its_group(kept, group, view, p)
       for beneath in Pixel.all {
         expect composed(freed, view, p, beneath) == composed([group], view, p, beneath)
       }
@@ -88,10 +103,13 @@ test "the layers do what their group did, or it's needed at the point that's nam
   seed: u32,
   blend: Blend,
 ) {
-  layers = random_page(seed).layers
-  expect_right_ungrouping(Layer { name: "", content: :group(blend, layers) }, busy_points())
-  for layer in layers {
-    if layer.role() is none { expect_right_ungrouping(layer, busy_points()) }
+  sample = random_page(seed)
+  whole = Layer { name: "", content: :group(blend, sample.layers) }
+  for kept in [Kept {}, random_kept(sample, seed)] {
+    expect_right_ungrouping(whole, busy_points(), kept)
+    for layer in sample.layers {
+      if layer.role() is none { expect_right_ungrouping(layer, busy_points(), kept) }
+    }
   }
 }
 
