@@ -4,6 +4,7 @@ import cli
 import io
 import system
 import ./gather { gather }
+import ./kept { Kept, has_drawing }
 import ./page { Page, View, count_layers }
 import ./page_file
 import ./png
@@ -45,13 +46,14 @@ data Options {
 }
 
 type Command =
-  // merge layers (with --gather, not just neighbors), and explain the rest
+  // merge layers (with --gather, not just neighbors) but none you --keep, and explain the rest
   | reduce(page: cli.File, output: cli.File, Reduce)
   | render(page: cli.File, picture: cli.File, Render)  // draw a page as a PNG file
   | pack(sketch: cli.File, page: cli.File)             // make a page from a text file of shapes
 
 data Reduce {
-  gathers: Bool,  // also merge layers across those that they don't overlap
+  gathers: Bool,                  // also merge layers across those that they don't overlap
+  kept_names: List<cli.AnyText>,  // save every layer with this name as it was drawn
 }
 
 data Render {
@@ -59,12 +61,13 @@ data Render {
 }
 
 Options is cli.Cli { may_replace as "--replace", command as "COMMAND" }
-Reduce is cli.Cli { gathers as "--gather" }
+Reduce is cli.Cli { gathers as "--gather", kept_names as "--keep NAME" }
 Render is cli.Cli { show as "--show" }
 
 // Each case holds the message for the user.
 type Failure =
   | invalid_input(Text)
+  | unknown_layer(Text)
   | same_file(Text)
   | name_taken(Text)
   | read_failed(Text)
@@ -148,35 +151,51 @@ fn refuse_printing_into(page: cli.File) {
   }
 }
 
-fn reduced(page: Page, max_bytes: Size, gathers: Bool) -> Reduction {
-  if gathers { gather(page, max_bytes) } else { reduce(page, max_bytes) }
+// An argument has some characters escaped, which a page's names don't.
+fn as_typed(argument: cli.AnyText) -> Text? { system.raw_name_bytes(argument.text()).into_text() }
+
+fn refuse_unknown_layers(input: cli.File, page: Page, names: [cli.AnyText]) {
+  for argument in names {
+    if as_typed(argument) is some(name) and has_drawing(page.layers, name) { continue }
+    fail Failure.unknown_layer(
+      "{input.path()}: no layer is named \"{argument.text()}\" (groups and merged names don't count)"
+    )
+  }
+}
+
+fn Reduce.kept(self) -> Kept { Kept { names: Set.of(@kept_names.filter_map(as_typed)) } }
+
+fn reduced(page: Page, max_bytes: Size, options: Reduce) -> Reduction {
+  kept = options.kept()
+  if options.gathers { gather(page, max_bytes, kept) } else { reduce(page, max_bytes, kept) }
 }
 
 // Says that `saved` is no heavier than the original bytes, and reads back as their page, reduced.
-spec fn is_reduction(original: [u8], saved: [u8], gathers: Bool) -> Bool fails page_file.Damage {
+spec fn is_reduction(original: [u8], saved: [u8], options: Reduce) -> Bool fails page_file.Damage {
   saved.size <= original.size
-    and page_file.decode(saved) == reduced(page_file.decode(original), original.size, gathers).page
+    and page_file.decode(saved) == reduced(page_file.decode(original), original.size, options).page
 }
 
-fn reduce_file(input: cli.File, output: cli.File, gathers: Bool, may_replace: Bool) {
+fn reduce_file(input: cli.File, output: cli.File, options: Reduce, may_replace: Bool) {
   claim before io.save(_, saved, _) {
     last io.read(path, _) returned contents
       and path == input.path()
-      and is_reduction(contents, saved, gathers)
+      and is_reduction(contents, saved, options)
   }
 
   claim before io.save_new(_, saved, _) {
     last io.read(path, _) returned contents
       and path == input.path()
-      and is_reduction(contents, saved, gathers)
+      and is_reduction(contents, saved, options)
   }
 
   bytes = read(input)
   original = decode(input, bytes)
+  refuse_unknown_layers(input, original, options.kept_names)
   refuse_printing_into(input)
   refuse_printing_into(output)
 
-  reduction = reduced(original, bytes.size, gathers)
+  reduction = reduced(original, bytes.size, options)
   lighter = page_file.encode(reduction.page)
 
   // The proofs end at the reduced page, so this checks that the file really holds it.
@@ -187,7 +206,7 @@ fn reduce_file(input: cli.File, output: cli.File, gathers: Bool, may_replace: Bo
 
   before = Totals { layers: count_layers(original.layers), bytes: bytes.size }
   after = Totals { layers: count_layers(reduction.page.layers), bytes: lighter.size }
-  explanation = report(before, after, reduction, gathers)
+  explanation = report(before, after, reduction, options.gathers)
   save(input, output, lighter, may_replace)
   io.with_stdout(add => add(explanation)) catch e {
     fail Failure.write_failed("the page was saved, but its report is incomplete: {e}")
@@ -211,7 +230,7 @@ fn pack(input: cli.File, output: cli.File, may_replace: Bool) {
 
 fn run(command: Command, may_replace: Bool) {
   match command {
-    :reduce(input, output, options) => reduce_file(input, output, options.gathers, may_replace)
+    :reduce(input, output, options) => reduce_file(input, output, options, may_replace)
     :render(input, output, options) => render(input, output, options.show, may_replace)
     :pack(input, output) => pack(input, output, may_replace)
   }
@@ -226,7 +245,10 @@ fn main() -> u8 {
   run(options.command, options.may_replace) catch failure {
     return match failure {
       :invalid_input(message) => report_error(1, message)
-      :same_file(message) | :name_taken(message) | :read_failed(message) => report_error(2, message)
+      :unknown_layer(message)
+        | :same_file(message)
+        | :name_taken(message)
+        | :read_failed(message) => report_error(2, message)
       :write_failed(message) => report_error(3, message)
     }
   }

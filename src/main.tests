@@ -328,12 +328,14 @@ test "only reduce takes --gather, and the help lists it" with scenarios {
   })
 }
 
-fn expect_gathered(drawing: Str, expected: Str) {
+fn expect_reduced(drawing: Str, options: Str, expected: Str) {
   scenarios.run(main, autostart: false, files: [("sketch", drawing.bytes)], () => {
     expect run_command("pack sketch in.mlp") == CommandResult {}
-    expect run_command("reduce in.mlp out.mlp --gather") == CommandResult { stdout: expected }
+    expect run_command("reduce in.mlp out.mlp {options}") == CommandResult { stdout: expected }
   })
 }
+
+fn expect_gathered(drawing: Str, expected: Str) { expect_reduced(drawing, "--gather", expected) }
 
 test "two panels gather, and a hand stays over its balloon" with scenarios {
   drawing = """
@@ -486,4 +488,179 @@ test "tones that would be too heavy together aren't gathered" with scenarios {
     "Sky" (artwork, tone)
 
     """)
+}
+
+const talk = """
+  page 16 8
+  paint Sky
+  black rect 0 0 16 8
+  paint Ink
+  white rect 0 7 16 1
+  group Speech
+  paint Balloon lettering
+  white rect 1 1 6 5
+  paint Words lettering
+  mask rect 2 2 2 2
+  black rect 2 2 4 2
+  end
+  paint Sigh lettering
+  white rect 10 1 2 2
+  """
+
+test "kept words stay out of their balloon, and their group is dissolved" with scenarios {
+  expect_reduced(
+    talk,
+    "--keep Words",
+    """
+      Before: 6 layers, 3,165 bytes
+      After:  4 layers, 3,147 bytes
+
+      From the top down:
+      "Sigh" (lettering)
+        apart from "Words": "Words" is kept
+      "Words" (lettering)
+        apart from "Balloon": "Words" is kept
+      "Balloon" (lettering)
+        apart from "Sky": lettering is never merged with artwork
+      "Sky" (artwork)
+        merged with "Ink"
+
+      """,
+  )
+}
+
+test "a sigh gathers past kept words" with scenarios {
+  expect_reduced(
+    talk,
+    "--keep Words --gather",
+    """
+      Before: 6 layers, 3,165 bytes
+      After:  3 layers, 2,628 bytes
+
+      From the top down:
+      "Words" (lettering)
+        apart from "Balloon": "Words" is kept
+      "Balloon" (lettering)
+        merged with "Sigh"
+        apart from "Sky": lettering is never merged with artwork
+      "Sky" (artwork)
+        merged with "Ink"
+
+      """,
+  )
+}
+
+test "--keep may be given several times, even with the same name" with scenarios {
+  expect_reduced(
+    talk,
+    "--keep Balloon --keep Words --keep Sky --keep Words",
+    """
+      Before: 6 layers, 3,165 bytes
+      After:  5 layers, 3,154 bytes
+
+      From the top down:
+      "Sigh" (lettering)
+        apart from "Words": "Words" is kept
+      "Words" (lettering)
+        apart from "Balloon": "Words" is kept
+      "Balloon" (lettering)
+        apart from "Ink": lettering is never merged with artwork
+      "Ink" (artwork)
+        apart from "Sky": "Sky" is kept
+      "Sky" (artwork)
+
+      """,
+  )
+}
+
+test "one name keeps two layers, though one is blank" with scenarios {
+  drawing = """
+    page 16 8
+    paint Fix
+    black rect 0 0 4 4
+    paint Word lettering
+    black rect 6 0 2 2
+    tone Shade black x./..
+    area rect 8 0 4 8
+    paint Line
+    black rect 12 0 1 8
+    paint Fix
+    """
+
+  expect_reduced(
+    drawing,
+    "--gather --keep Fix",
+    """
+      Before: 5 layers, 2,128 bytes
+      After:  4 layers, 1,605 bytes
+
+      From the top down:
+      "Fix" (artwork)
+        apart from "Shade": "Fix" is kept
+        apart from "Fix": "Fix" is kept
+      "Shade" (artwork)
+        merged with "Line"
+        apart from "Word": lettering is never merged with artwork
+        apart from "Fix": "Fix" is kept
+      "Word" (lettering)
+        apart from "Fix": lettering is never merged with artwork
+      "Fix" (artwork)
+
+      """,
+  )
+}
+
+fn no_layer(input: Str, name: Str) -> CommandResult {
+  refusal(2, "{input}: no layer is named \"{name}\" (groups and merged names don't count)")
+}
+
+test "the first name that matches no layer is refused, and nothing is saved" with scenarios {
+  with_page(sketch.parse(talk), () => {
+    expect run_command("reduce in.mlp light.mlp --keep Words").exit_code == 0
+    before = folder_state()
+    expect run_command("reduce in.mlp light.mlp --keep Words --keep Speech")
+      == no_layer("in.mlp", "Speech")
+    expect run_command("reduce light.mlp again.mlp --keep Ink") == no_layer("light.mlp", "Ink")
+    expect run_command("reduce in.mlp light.mlp --replace --gather --keep words --keep Moon")
+      == no_layer("in.mlp", "words")
+    expect folder_state() == before
+  })
+}
+
+test "a damaged page is refused before an unknown name, and a taken output after it"
+    with scenarios {
+  with_page(sketch.parse(talk), () => {
+    expect run_command("reduce notes out --keep Moon")
+      == refusal(1, "notes: this isn't an .mlp page")
+    expect run_command("reduce in.mlp notes --keep Moon") == no_layer("in.mlp", "Moon")
+    expect run_command("reduce in.mlp notes --keep Words") == name_is_taken("notes")
+  })
+}
+
+test "any name that a layer can have can be kept" with scenarios {
+  name = each("", "-", "--gather", "Words, 2", " 台詞 ", "\u{10feff}")
+  var sample = strip_page("paint a; paint b")
+  sample.layers[1].name = name
+  with_page(sample, () => {
+    argument = system.decode_file_name(name)
+    expect run_command("reduce in.mlp out.mlp --keep '{argument}'").exit_code == 0
+    expect read_file_bytes("out.mlp") == page_file.encode(sample)
+
+    // A byte that isn't UTF-8 is in no name, though it's escaped as the last of them.
+    stray_byte = system.decode_file_name([0xff])
+    expect run_command("reduce in.mlp x --keep {stray_byte}") == no_layer("in.mlp", `\x{ff}`)
+  })
+}
+
+test "only reduce takes --keep, and the help lists it" with scenarios {
+  with_page(sketch.parse(talk), () => {
+    write_file("sketch", talk)
+    expect run_command("--help").stdout.contains("--keep")
+    expect run_command("reduce --help").stdout.contains("--keep NAME")
+    for command in ["render in.mlp", "pack sketch"] {
+      expect run_command("{command} out --keep Words").exit_code == 2
+    }
+
+    expect read_file_bytes("out") is none
+  })
 }
