@@ -14,6 +14,7 @@ class Page:
         self.width, self.height = struct.unpack("<HH", data[4:8])
         self.row_bytes = (self.width + 63) // 64 * 8
         self.input = io.BytesIO(data[8:-4])
+        self.drawings = []  # Each has its names, and all else that the file says of it.
         self.layers = self.read_layers()
         assert self.input.read() == b""
 
@@ -46,8 +47,8 @@ class Page:
         layers = []
         while kind := self.input.read(1)[0]:
             flags = self.input.read(1)[0]
-            for _ in range(self.read_var()):
-                self.input.read(self.read_var())
+            names = [self.input.read(self.read_var()).decode() for _ in range(self.read_var())]
+            start = self.input.tell()
             tiles = [b"\xff" * 512]
             mask = self.read_bitmap(tiles) if flags & 1 else -1
             if kind == 1:
@@ -58,6 +59,8 @@ class Page:
                 body = dots, dots if is_black else 0
             else:
                 body = self.read_bitmap(tiles) if kind == 3 else self.read_layers()
+            if kind != 4:
+                self.drawings.append((names, kind, flags, self.input.getvalue()[start:self.input.tell()]))
             layers.append((kind, bool(flags & 2), mask, body))
         return layers
 

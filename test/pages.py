@@ -1,5 +1,5 @@
 #!/usr/bin/env python3
-"""Reduces and gathers 500-layer pages with the built program, and compares their pixels."""
+"""Reduces 500-layer pages in each way with the built program, and compares their pixels."""
 import filecmp
 import itertools
 import os
@@ -11,6 +11,7 @@ import mlp
 import weekly
 
 VIEWS = ["everything", "artwork", "lettering"]
+SMALL = (701, 997)  # This is small enough for the second reader and renderer.
 
 
 def run(*arguments):
@@ -40,9 +41,24 @@ def gather_page(width, height, seed):
     assert os.path.getsize("light.mlp") <= os.path.getsize("page.mlp")
 
 
-# These are small enough for the second renderer.
-for lighten, seed in itertools.product([reduce_page, gather_page], range(4)):
-    lighten(701, 997, seed)
+def keep_page(width, height, seed):
+    pack(weekly.sketch(width, height, seed, is_wordy=True))
+    names = ["words0", "words1", "flash1", "flash2", "part3.3.4", "words5.0.1"]
+    options = [f"--keep={name}" for name in names] + ["--gather"] * (seed % 2 == 0)
+    run("reduce", "page.mlp", "light.mlp", *options)
+    assert os.path.getsize("light.mlp") <= os.path.getsize("page.mlp")
+    if (width, height) == SMALL:
+        original, reduced = (
+            [drawing for drawing in mlp.Page(path).drawings if set(drawing[0]) & set(names)]
+            for path in ["page.mlp", "light.mlp"]
+        )
+        assert len(original) == 16 and reduced == original, seed
+
+
+WAYS = [reduce_page, gather_page, keep_page]
+
+for lighten, seed in itertools.product(WAYS, range(4)):
+    lighten(*SMALL, seed)
     original, reduced = mlp.Page("page.mlp"), mlp.Page("light.mlp")
     for view in VIEWS:
         expected = original.render(view)
@@ -52,7 +68,7 @@ for lighten, seed in itertools.product([reduce_page, gather_page], range(4)):
 
 # B4 paper at 1,200 dpi, and then the widest and the tallest pages that the format can hold.
 SIZES = [(12_142, 17_197), (65_535, 999), (999, 65_535)]
-for lighten, (width, height) in itertools.product([reduce_page, gather_page], SIZES):
+for lighten, (width, height) in itertools.product(WAYS, SIZES):
     lighten(width, height, 0)
     for view in VIEWS:
         run("render", "page.mlp", "before.png", "--show", view)
