@@ -32,6 +32,9 @@ pub fn gather(page: Page, max_bytes: Size, kept: Kept = Kept {}) -> Reduction {
     }
   }
 
+  // Every kept layer is just as it was drawn, and has merged with nothing.
+  claim kept.are_intact(result.page.layers, page.layers)
+
   // Every drawing is still named, in a layer of its own role, though maybe in another order.
   claim is_permutation(roster(result.page.layers), roster(page.layers))
 
@@ -51,6 +54,7 @@ pub fn gather_within(budget: Budget, page: Page, kept: Kept = Kept {}) -> Reduct
   claim result.budget.has_paid(budget, weight(result.page.layers) - weight(page.layers))
   claim is_permutation(roster(result.page.layers), roster(page.layers))
   claim stack_count(result.page.layers) <= stack_count(page.layers)
+  claim kept.are_intact(result.page.layers, page.layers)
   claim result.page.width == page.width and result.page.height == page.height
   claim every view: View {
     every p: Point {
@@ -67,6 +71,7 @@ pub fn gather_within(budget: Budget, page: Page, kept: Kept = Kept {}) -> Reduct
   loop {
     invariant done.budget.has_paid(budget, weight(done.page.layers) - weight(page.layers))
     invariant stack_count(done.page.layers) <= stack_count(page.layers)
+    invariant kept.are_intact(done.page.layers, page.layers)
     invariant is_permutation(roster(done.page.layers), roster(page.layers))
     invariant every view: View {
       every p: Point {
@@ -86,6 +91,7 @@ fn gather_stack(edit budget: Budget, frame: Frame, layers: [Layer]) -> List<Laye
   claim budget.has_paid(old budget, weight(result) - weight(layers))
   claim is_permutation(roster(result), roster(layers))
   claim stack_count(result) <= stack_count(layers)
+  claim frame.kept.are_intact(result, layers)
   claim every view: View {
     every p: Point {
       frame.keeps(p, stack_trace(result, view, p), stack_trace(layers, view, p))
@@ -96,6 +102,7 @@ fn gather_stack(edit budget: Budget, frame: Frame, layers: [Layer]) -> List<Laye
   for at, layer in layers {
     invariant budget.has_paid(old budget, weight(stack) - weight(layers[..at]))
     invariant stack_count(stack) <= stack_count(layers[..at])
+    invariant frame.kept.are_intact(stack, layers[..at])
     invariant is_permutation(roster(stack), roster(layers[..at]))
     invariant every view: View {
       every p: Point {
@@ -117,6 +124,7 @@ fn gather_inside(edit budget: Budget, frame: Frame, group: Layer) -> Layer {
   claim budget.has_paid(old budget, layer_weight(result) - layer_weight(group))
   claim is_permutation(layer_roster(result), layer_roster(group))
   claim layer_count(result) <= layer_count(group)
+  claim frame.kept.are_intact([result], [group])
   claim every view: View {
     every p: Point {
       if is_inside(frame.window, p) {
@@ -158,6 +166,7 @@ fn gather_down(edit budget: Budget, frame: Frame, edit stack: List<Layer>, layer
   claim budget.has_paid(old budget, weight(stack) - weight(old stack) - layer_weight(layer))
   claim is_permutation(roster(stack), roster(old stack) + layer_roster(layer))
   claim stack_count(stack) <= stack_count(old stack) + layer_count(layer)
+  claim frame.kept.are_intact(stack, (old stack) + [layer])
   claim every view: View {
     every p: Point {
       frame.keeps(

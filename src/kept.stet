@@ -6,6 +6,24 @@ pub data Kept { names: Set<Text> = Set() }
 // A group is never kept, and the names that were merged into a layer don't count.
 pub fn Kept.has(self, layer: Layer) -> Bool { layer.role() is not none and @names.has(layer.name) }
 
+// Lists the drawings that have one of the names, at any depth, from the bottom up. Each is whole,
+// so the list changes if one is cut, takes in another layer or is merged into one.
+pub spec fn Kept.in_stack(self, layers: [Layer]) -> [Layer] {
+  layers.flat_map(layer => @in_layer(layer))
+}
+
+pub spec fn Kept.in_layer(self, layer: Layer) -> [Layer] {
+  match layer.content {
+    :drawing(_, _) => if @names.has(layer.name) { [layer] } else { [] }
+    :group(_, inner) => @in_stack(inner)
+  }
+}
+
+// Says that some layers have just the kept ones that others had, unchanged and in the same order.
+pub spec fn Kept.are_intact(self, after: [Layer], before: [Layer]) -> Bool {
+  identical(@in_stack(after), @in_stack(before))
+}
+
 // Says whether the name would keep any of these layers, or any inside them.
 pub fn has_drawing(layers: [Layer], name: Str) -> Bool {
   layers.any(layer => match layer.content {

@@ -26,6 +26,11 @@ pub fn merge(frame: Frame, beneath: [Layer], lower: Layer, upper: Layer) -> Laye
     layer_roster(result) == layer_roster(lower) + layer_roster(upper)
   }
 
+  // A kept layer is never merged, and a merge never makes one.
+  claim if succeeds {
+    not frame.kept.has(lower) and not frame.kept.has(upper) and not frame.kept.has(result)
+  }
+
   // The merged layer looks the same as the two did.
   claim if succeeds {
     every view: View {

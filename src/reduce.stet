@@ -33,6 +33,9 @@ pub fn reduce(page: Page, max_bytes: Size, kept: Kept = Kept {}) -> Reduction {
     }
   }
 
+  // Every kept layer is just as it was drawn, and has merged with nothing.
+  claim kept.are_intact(result.page.layers, page.layers)
+
   // Every drawing is still named, in its order, and in a layer of its own role.
   claim roster(result.page.layers) == roster(page.layers)
 
@@ -61,6 +64,7 @@ pub fn reduce_within(take budget: Budget, page: Page, kept: Kept = Kept {}) -> R
   claim result.budget.has_paid(old budget, weight(result.page.layers) - weight(page.layers))
   claim roster(result.page.layers) == roster(page.layers)
   claim stack_count(result.page.layers) <= stack_count(page.layers)
+  claim kept.are_intact(result.page.layers, page.layers)
   claim result.page.width == page.width and result.page.height == page.height
   claim every view: View {
     every p: Point {
@@ -91,6 +95,7 @@ pub fn reduce_within(take budget: Budget, page: Page, kept: Kept = Kept {}) -> R
 fn reduce_stack(edit budget: Budget, frame: Frame, layers: [Layer]) -> List<Layer> {
   claim budget.has_paid(old budget, weight(result) - weight(layers))
   claim roster(result) == roster(layers) and stack_count(result) <= stack_count(layers)
+  claim frame.kept.are_intact(result, layers)
   claim every view: View {
     every p: Point {
       frame.keeps(p, stack_trace(result, view, p), stack_trace(layers, view, p))
@@ -106,6 +111,7 @@ fn reduce_stack(edit budget: Budget, frame: Frame, layers: [Layer]) -> List<Laye
     }
 
     invariant roster(stack) == roster(layers[..at])
+    invariant frame.kept.are_intact(stack, layers[..at])
     invariant budget.has_paid(old budget, weight(stack) - weight(layers[..at]))
 
     place(edit budget, frame, edit stack, reduce_inside(edit budget, frame, layer))
@@ -117,6 +123,7 @@ fn reduce_stack(edit budget: Budget, frame: Frame, layers: [Layer]) -> List<Laye
 fn reduce_inside(edit budget: Budget, frame: Frame, layer: Layer) -> Layer {
   claim budget.has_paid(old budget, layer_weight(result) - layer_weight(layer))
   claim layer_roster(result) == layer_roster(layer) and layer_count(result) <= layer_count(layer)
+  claim frame.kept.are_intact([result], [layer])
   claim every view: View {
     every p: Point {
       if is_inside(frame.window, p) {
@@ -139,6 +146,7 @@ fn place(edit budget: Budget, frame: Frame, edit stack: List<Layer>, layer: Laye
   claim budget.has_paid(old budget, weight(stack) - weight(old stack) - layer_weight(layer))
   claim roster(stack) == roster(old stack) + layer_roster(layer)
   claim stack_count(stack) <= stack_count(old stack) + layer_count(layer)
+  claim frame.kept.are_intact(stack, (old stack) + [layer])
   claim every view: View {
     every p: Point {
       frame.keeps(
@@ -157,6 +165,7 @@ fn place(edit budget: Budget, frame: Frame, edit stack: List<Layer>, layer: Laye
       weight(stack) + weight(freed[at..]) - weight(old stack) - layer_weight(layer),
     )
     invariant roster(stack) == roster(old stack) + roster(freed[..at])
+    invariant frame.kept.are_intact(stack, (old stack) + freed[..at])
     invariant stack_count(stack) <= stack_count(old stack) + stack_count(freed[..at])
     invariant every view: View {
       every p: Point {
@@ -178,6 +187,7 @@ fn merge_down(edit budget: Budget, frame: Frame, edit stack: List<Layer>, layer:
   claim budget.has_paid(old budget, weight(stack) - weight(old stack) - layer_weight(layer))
   claim roster(stack) == roster(old stack) + layer_roster(layer)
   claim stack_count(stack) <= stack_count(old stack) + layer_count(layer)
+  claim frame.kept.are_intact(stack, (old stack) + [layer])
   claim every view: View {
     every p: Point {
       frame.keeps(
@@ -190,6 +200,10 @@ fn merge_down(edit budget: Budget, frame: Frame, edit stack: List<Layer>, layer:
 
   var top = copy layer
   while not stack.is_empty() {
+    invariant identical(
+      frame.kept.in_stack(stack) + frame.kept.in_layer(top),
+      frame.kept.in_stack(old stack) + frame.kept.in_layer(layer),
+    )
     invariant every view: View {
       every p: Point {
         frame.keeps(

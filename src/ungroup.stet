@@ -33,6 +33,7 @@ pub fn ungroup(frame: Frame, group: Layer) -> List<Layer> fails Confines | Hides
 
   claim if succeeds { roster(result) == layer_roster(group) }
   claim if succeeds { stack_count(result) == layer_count(group) - 1 }
+  claim if succeeds { frame.kept.are_intact(result, [group]) }
 
   // A group only stays for an inversion if it's isolated, and one would get out at the point and in
   // the view that are named, and the role has no idle inversion there to cut away.
@@ -45,13 +46,8 @@ pub fn ungroup(frame: Frame, group: Layer) -> List<Layer> fails Confines | Hides
   }
 
   // It only stays for its mask if that hides the named point of a kept layer, and no other does.
-  claim if fails HidesKept { name, point } {
-    group.content is :group(_, inner)
-      and is_inside(frame.window, point)
-      and not is_inside(group.mask, point)
-      and any layer in inner {
-        layer.name == name and frame.kept.has(layer) and touches(layer, point)
-      }
+  claim if fails HidesKept(part) {
+    group.content is :group(_, inner) and is_hidden(part, frame, inner, group.mask)
   }
 
   :group(blend, layers) = group.content else panic("only a group is ungrouped")
@@ -63,10 +59,20 @@ pub fn ungroup(frame: Frame, group: Layer) -> List<Layer> fails Confines | Hides
   cut_all(frame, sealed(frame.kept, artwork_sealed, :lettering, window), group.mask)
 }
 
+spec fn is_hidden(part: HidesKept, frame: Frame, layers: [Layer], mask: Bitmap?) -> Bool {
+  is_inside(frame.window, part.point) and not is_inside(mask, part.point) and any layer in layers {
+    layer.name == part.name and frame.kept.has(layer) and touches(layer, part.point)
+  }
+}
+
 // Keeps one role's inversions from getting out of an isolated group's layers. Where they get out
 // depends only on that role's layers, so what's cut never has the other role's outline.
 fn sealed(kept: Kept, layers: [Layer], role: Role, window: Bitmap?) -> List<Layer> fails Confines {
   claim if succeeds { stack_count(result) == stack_count(layers) }
+  claim if succeeds {
+    kept.are_intact(result, layers) and adds_no_kept(kept, result, layers)
+  }
+
   claim if succeeds {
     roster(result) == roster(layers) and adds_no_inversion(result, layers)
   }
@@ -140,6 +146,7 @@ spec fn is_trimmed(
 // idle. Returns the layers, and the pixels that were cut.
 fn trim_stack(kept: Kept, layers: [Layer], role: Role, area: Bitmap) -> (List<Layer>, Bitmap) {
   claim stack_count(result.0) == stack_count(layers)
+  claim kept.are_intact(result.0, layers) and adds_no_kept(kept, result.0, layers)
   claim roster(result.0) == roster(layers) and adds_no_inversion(result.0, layers)
   claim every p: Point {
     result.1.has(p) == (area.has(p) and has_idle(kept, layers, role, p))
@@ -150,6 +157,7 @@ fn trim_stack(kept: Kept, layers: [Layer], role: Role, area: Bitmap) -> (List<La
   var trimmed = List<Layer>(), cut_away = Bitmap(), bare = copy area
   for at, layer in layers {
     invariant roster(trimmed) == roster(layers[..at]) and adds_no_inversion(trimmed, layers[..at])
+    invariant kept.are_intact(trimmed, layers[..at]) and adds_no_kept(kept, trimmed, layers[..at])
     invariant every p: Point {
       cut_away.has(p) == (area.has(p) and has_idle(kept, layers[..at], role, p))
         and bare.has(p)
@@ -176,6 +184,8 @@ fn trim_stack(kept: Kept, layers: [Layer], role: Role, area: Bitmap) -> (List<La
 fn trim_layer(kept: Kept, layer: Layer, role: Role, area: Bitmap) -> (Layer, Bitmap) {
   claim layer_roster(result.0) == layer_roster(layer)
     and layer_count(result.0) == layer_count(layer)
+  claim kept.are_intact([result.0], [layer])
+  claim if kept.has(result.0) { identical(result.0, layer) }
   claim every p: Point {
     result.1.has(p) == (area.has(p) and layer_has_idle(kept, layer, role, p))
   }
@@ -216,10 +226,20 @@ spec fn adds_no_inversion(after: [Layer], before: [Layer]) -> Bool {
   }
 }
 
+spec fn adds_no_kept(kept: Kept, after: [Layer], before: [Layer]) -> Bool {
+  after.size == before.size and every at, layer in after {
+    if kept.has(layer) { identical(layer, before[at]) }
+  }
+}
+
+// Cuts a group's layers to its mask. A kept one is left whole, so it has to fit already.
 fn cut_all(frame: Frame, layers: [Layer], mask: Bitmap?) -> List<Layer> fails HidesKept {
   claim if succeeds {
     roster(result) == roster(layers) and stack_count(result) == stack_count(layers)
   }
+
+  claim if succeeds { frame.kept.are_intact(result, layers) }
+  claim if fails HidesKept(part) { is_hidden(part, frame, layers, mask) }
 
   claim if succeeds {
     every view: View {
@@ -234,19 +254,44 @@ fn cut_all(frame: Frame, layers: [Layer], mask: Bitmap?) -> List<Layer> fails Hi
   }
 
   area = mask else return copy layers
-  for layer in reverse layers {
-    if not frame.kept.has(layer) { continue }
-    var hidden = footprint(layer, frame.window)
-    hidden.remove(area)
-    if hidden.sample() is some(point) { fail HidesKept { name: layer.name, point } }
-  }
-
+  refuse_hiding_kept(frame, layers, area)
   var pieces = List<Layer>()
-  for layer in layers {
+  for at, layer in layers {
+    invariant frame.kept.are_intact(pieces, layers[..at])
+    invariant every view: View {
+      every p: Point {
+        if is_inside(frame.window, p) {
+          has_inversion(pieces, view, p) == (area.has(p) and has_inversion(layers[..at], view, p))
+            and stack_effect(pieces, view, p)
+              == if area.has(p) { stack_effect(layers[..at], view, p) } else { :clear }
+        }
+      }
+    }
+
     pieces.push(if frame.kept.has(layer) { layer } else { cut(layer, area) })
   }
 
   pieces
+}
+
+fn refuse_hiding_kept(frame: Frame, layers: [Layer], mask: Bitmap) fails HidesKept {
+  claim if fails HidesKept(part) { is_hidden(part, frame, layers, mask) }
+  claim if succeeds {
+    every layer in layers {
+      every p: Point {
+        if frame.kept.has(layer) and is_inside(frame.window, p) and touches(layer, p) {
+          mask.has(p)
+        }
+      }
+    }
+  }
+
+  for layer in reverse layers {
+    if not frame.kept.has(layer) { continue }
+    var hidden = footprint(layer, frame.window)
+    hidden.remove(mask)
+    if hidden.sample() is some(point) { fail HidesKept { name: layer.name, point } }
+  }
 }
 
 // Returns the part of a layer that's inside an area.
