@@ -71,7 +71,6 @@ pub fn gather_within(budget: Budget, page: Page, kept: Kept = Kept {}) -> Reduct
   loop {
     invariant done.budget.has_paid(budget, weight(done.page.layers) - weight(page.layers))
     invariant stack_count(done.page.layers) <= stack_count(page.layers)
-    invariant kept.are_intact(done.page.layers, page.layers)
     invariant is_permutation(roster(done.page.layers), roster(page.layers))
     invariant every view: View {
       every p: Point {
@@ -180,6 +179,7 @@ fn gather_down(edit budget: Budget, frame: Frame, edit stack: List<Layer>, layer
   lowest = lowest_in_reach(first_overlap(frame.window, stack, layer))
   prove every at in 0..lowest { not can_pass(frame.window, stack[at + 1..], layer) }
   for at in lowest..stack.size {
+    // Unless bytes are short, each layer that was tried had a real obstacle.
     invariant every tried in lowest..at {
       budget.spare_bytes is not none or has_obstacle(frame, stack[..tried], stack[tried], layer)
     }

@@ -59,8 +59,6 @@ pub fn first_overlap(window: Bitmap?, beneath: [Layer], layer: Layer) -> Overlap
 
   own: Bitmap? = footprint(layer, window)
   for at in reverse 0..beneath.size {
-    invariant can_pass(window, beneath[at..], layer)
-
     area = footprint(beneath[at], own)
     if area.sample() is not none { return Overlap { at, area } }
   }

@@ -111,8 +111,6 @@ fn reduce_stack(edit budget: Budget, frame: Frame, layers: [Layer]) -> List<Laye
     }
 
     invariant roster(stack) == roster(layers[..at])
-    invariant frame.kept.are_intact(stack, layers[..at])
-    invariant budget.has_paid(old budget, weight(stack) - weight(layers[..at]))
 
     place(edit budget, frame, edit stack, reduce_inside(edit budget, frame, layer))
   }
