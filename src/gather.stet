@@ -187,6 +187,7 @@ fn gather_down(edit budget: Budget, frame: Frame, edit stack: List<Layer>, layer
     merged = budget.merge(frame, stack[..at], stack[at], layer) catch _ { continue }
     prove can_pass(frame.window, stack[at + 1..], layer)
     proof names_are_kept(stack, at, merged, layer)
+    proof kept_are_left(frame.kept, stack, at, merged, layer)
     prove every view: View {
       every p: Point {
         frame.keeps(

@@ -68,3 +68,15 @@ proof fn names_are_kept(stack: [Layer], at: Int, merged: Layer, layer: Layer) {
   prove roster(stack.with_item_at(at, merged))
     == roster(stack[..at]) + layer_roster(merged) + roster(stack[at + 1..])
 }
+
+// A merge of two layers that aren't kept has no bearing on those that are.
+proof fn kept_are_left(kept: Kept, stack: [Layer], at: Int, merged: Layer, layer: Layer) {
+  require 0 <= at < stack.size
+  require kept.in_layer(stack[at]).size == 0 and kept.in_layer(layer).size == 0
+  require kept.in_layer(merged).size == 0
+  claim kept.are_intact(stack.with_item_at(at, merged), stack + [layer])
+
+  spec around = kept.in_stack(stack[..at]) + kept.in_stack(stack[at + 1..])
+  prove identical(kept.in_stack(stack), around)
+  prove identical(kept.in_stack(stack.with_item_at(at, merged)), around)
+}
