@@ -75,8 +75,4 @@ proof fn kept_are_left(kept: Kept, stack: [Layer], at: Int, merged: Layer, layer
   require kept.in_layer(stack[at]).size == 0 and kept.in_layer(layer).size == 0
   require kept.in_layer(merged).size == 0
   claim kept.are_intact(stack.with_item_at(at, merged), stack + [layer])
-
-  spec around = kept.in_stack(stack[..at]) + kept.in_stack(stack[at + 1..])
-  prove identical(kept.in_stack(stack), around)
-  prove identical(kept.in_stack(stack.with_item_at(at, merged)), around)
 }
