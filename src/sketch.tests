@@ -54,6 +54,11 @@ test "a mistake is named with its line" {
   expect mistake_in("page 1 1\ngroup a\npaint b") == (2, :missing_end)
 }
 
+test "a wide or a no-break space before `lettering` isn't part of the name" {
+  layer = parse("page 8 1\npaint 吹き出し{each("\u{3000}", "\u{a0}")}lettering").layers[0]
+  expect layer.name == "吹き出し" and layer.role() == :lettering
+}
+
 test "groups nest as deep as in a file" {
   expect mistake_in("page 1 1\n" + "group a\n".repeat(255) + "end\n".repeat(255)) is none
   expect mistake_in("page 1 1\n" + "group a\n".repeat(256)) == (257, :too_deep)
