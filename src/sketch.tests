@@ -1,3 +1,4 @@
+import random { Rng }
 import tasks
 import ./page { View }
 import ./samples { drawing_of }
@@ -57,6 +58,62 @@ test "a mistake is named with its line" {
 test "a wide or a no-break space before `lettering` isn't part of the name" {
   layer = parse("page 8 1\npaint 吹き出し{each("\u{3000}", "\u{a0}")}lettering").layers[0]
   expect layer.name == "吹き出し" and layer.role() == :lettering
+}
+
+// Unicode's White_Space characters, other than the one that ends a line.
+const spaces: List<Char> = (
+  "\t\u{b}\u{c}\r \u{85}\u{a0}\u{1680}\u{2000}\u{2001}\u{2002}\u{2003}"
+    + "\u{2004}\u{2005}\u{2006}\u{2007}\u{2008}\u{2009}\u{200a}\u{2028}\u{2029}\u{202f}\u{205f}\u{3000}"
+).char_list()
+
+fn random_spaces(edit rng: Rng, at_least: Int) -> Text {
+  List.filled_by(at_least + rng.below(2), _ => "{spaces[rng.below(spaces.size)]}").join("")
+}
+
+test "which white space indents a line or parts its words never changes the page" (seed: u32) {
+  var rng = random.new(seed), text = ""
+  plain = every_part.replace(`"Two words"`, "Two")
+  for line in plain.lines() {
+    text.add(random_spaces(edit rng, 0))
+    for word in line.words() { text.add(word + random_spaces(edit rng, 1)) }
+    text.add(if rng.chance(0.3) { "#{random_spaces(edit rng, 1)}it's a note\n" } else { "\n" })
+  }
+
+  expect parse(text) == parse(plain)
+}
+
+test "white space that's quoted or escaped is part of the name" {
+  space = each(spaces)
+  written = each("\"a{space}#b\"", "'a{space}#b'", "$'a{space}#b'", "a\\{space}#b", "a'{space}'#b")
+  layer = parse("page 1 1\npaint {written}{space}lettering").layers[0]
+  expect layer.name == "a{space}#b" and layer.role() == :lettering
+}
+
+// What a name might be typed with. None of them makes a `#` that stands alone.
+table Piece  | text: Str {
+  letter     | "a"
+  kanji      | "吹"
+  number     | "#2"
+  hashes     | "##"
+  space      | " "
+  wide_space | "\u{3000}"
+}
+
+test "whatever its name, a layer that's marked is refused or has that mark" (name: List<Piece>) {
+  (keyword, rest) = each(
+    ("paint", "lettering"),
+    ("tone", "black x lettering"),
+    ("invert", "lettering"),
+    ("group", "isolated\nend"),
+  )
+
+  typed = name.map(piece => piece.text).join("")
+  found = parse("page 1 1\n{keyword} a{typed}{each(" ", "\u{a0}")}{rest}") catch mistake {
+    expect mistake.line_number == 2
+    return
+  }
+
+  expect found.layers[0].content is :drawing(:lettering, _) | :group(:isolated, _)
 }
 
 test "groups nest as deep as in a file" {
