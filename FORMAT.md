@@ -44,8 +44,7 @@ either **artwork** or **lettering** (balloons, words and sound effects). A hidde
 
 ## Sketches
 `manga-layers pack` makes a page from a text file. Its first line is `page WIDTH HEIGHT`, and the
-layers follow from the bottom up. Quote a name that has spaces. `#` starts a comment, and
-indentation is ignored.
+layers follow from the bottom up.
 
 | Line | Meaning |
 |-|-|
@@ -58,3 +57,17 @@ indentation is ignored.
 A SHAPE is `rect X Y W H`, `oval X Y W H`, `polygon X Y X Y X Y ...` or `cells X Y SIZE CELLS`, and
 is cut off at the page's edges. CELLS are rows from the top, such as `x../.x./..x`. A shape has the
 pixels whose centers are inside it. A center that's on an edge belongs to what's right of that edge.
+
+### Words
+- **Spaces.** A line ends with LF or CR LF. Outside quotes, any other Unicode white space parts words,
+  or indents, which is ignored. That includes the Japanese wide space and the no-break space.
+- **Quotes.** Between `"` and `"` or `'` and `'`, white space and `#` are part of the word, as in
+  `paint "Balloon #2" lettering`. A quote may start inside a word, and has to end on its line, so write
+  `"Ken's hat"` for a name with an apostrophe.
+- **Backslashes.** Outside quotes, a backslash is dropped, and makes the next character an ordinary one,
+  even a space. So `a\b` names a layer `ab`. It can't end a line. Between double quotes it only does
+  that before `"`, `\`, `$` or a backtick, and between single quotes never. Between `$'` and `'` it
+  starts an escape as in C, such as `\t`.
+- **Comments.** Outside quotes, a `#` at the start of a word begins a comment, which runs to the line's
+  end. Elsewhere it's part of the word, as in `Star#1`. On a line that starts a layer or a group, a
+  comment's `#` must be followed by white space or the line's end, so `paint Balloon #2` is refused.

@@ -34,6 +34,7 @@
     A layer is kept if it isn't a group, and its own name is exactly one that was given to `--keep`.
 12. A kept layer is saved just as it was drawn, with the same names, pixels, pattern and mask. That
     includes whatever its own mask or a group's mask hides.
+13. Which kind of white space parts a sketch's words never changes the page.
 
 ## Other rules
 - Layers merge two at a time. Without `--gather`, only neighbors do, and layers are never reordered,

@@ -1,13 +1,14 @@
 // Reads a sketch, which is a page written as text. FORMAT.md describes it.
-import shlex
 import ./bitmap { Bitmap }
 import ./page { Blend, Content, Extent, Ink, Layer, Page, Paint, Role, Tone }
 import ./page_file { max_nesting }
 import ./pattern { Pattern, PatternRows, Period }
 import ./shape { Coordinate, Corner, Grid, Shape }
+import ./words { Split, split }
 
 pub table Problem | message: Str {
   open_quote      | "a quote isn't closed"
+  unquoted_hash   | "quote the name if `#` is part of it, or put a space after a comment's `#`"
   bad_page        | "expected `page WIDTH HEIGHT`, each from 1 to 65535"
   bad_layer       | "expected `paint NAME`, `tone NAME INK CELLS`, `invert NAME` or `group NAME`"
   bad_option      | "a drawing can only be marked `lettering`, and a group `isolated`"
@@ -32,12 +33,15 @@ pub fn parse(text: Str) -> Page fails Mistake {
   var lines = Deque<Line>()
   for index, line in text.lines() {
     number = index + 1
-    words = shlex.split(line, skip_comments: true)
+    Split { words, comment } = split(line)
       else fail Mistake { line_number: number, problem: :open_quote }
 
-    if words.first() is some(keyword) {
-      lines.push_back(Line { number, keyword, rest: words[1..] })
+    keyword = words.first() else continue
+    if is_header(keyword) and comment is some(note) and may_be_name(note) {
+      fail Mistake { line_number: number, problem: :unquoted_hash }
     }
+
+    lines.push_back(Line { number, keyword, rest: words[1..] })
   }
 
   first = lines.pop_front() else fail Mistake { line_number: 1, problem: :bad_page }
@@ -45,6 +49,11 @@ pub fn parse(text: Str) -> Page fails Mistake {
   var parser = Parser { lines, width, height }
   Page { width, height, layers: parser.layers(none, 0) }
 }
+
+fn is_header(keyword: Str) -> Bool { keyword is "paint" | "tone" | "invert" | "group" }
+
+// In `paint Balloon #2 lettering`, a comment would swallow the word that marks the layer.
+fn may_be_name(comment: Str) -> Bool { comment.chars.first() is some(c) and not c.is_space() }
 
 fn page_size(line: Line) -> (Extent, Extent)? {
   if line.keyword != "page" { return none }

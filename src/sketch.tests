@@ -60,6 +60,12 @@ test "a wide or a no-break space before `lettering` isn't part of the name" {
   expect layer.name == "吹き出し" and layer.role() == :lettering
 }
 
+test "only on a line that starts a layer or a group does a comment need a space" {
+  header = each("paint a", "tone a black x", "invert a lettering", "group a", "paint", "'paint' a")
+  expect mistake_in("page 1 1\n{header} {each("#2", "##", "#'")}") == (2, :unquoted_hash)
+  expect mistake_in("#a\npage 1 1 #b\ngroup c #\nmask rect 0 0 1 1 #d\nend #e") is none
+}
+
 // Unicode's White_Space characters, other than the one that ends a line.
 const spaces: List<Char> = (
   "\t\u{b}\u{c}\r \u{85}\u{a0}\u{1680}\u{2000}\u{2001}\u{2002}\u{2003}"
