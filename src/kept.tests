@@ -6,6 +6,8 @@ import ./report { Totals, report }
 import ./sample_pages {
   Spread, all_layers, composed, random_kept, slow_is_kept, strip_page, telling_points,
 }
+import ./samples { drawing_of }
+import ./sheet
 import ./sketch
 
 fn keeping(names: [Text], sample: Page, gathers: Bool = false) -> Reduction {
@@ -145,6 +147,35 @@ test "an inversion that's cut inside a group that stays can then merge there" {
   inside = "{words} paint Line; black rect 0 0 1 1; invert Flash; area rect 0 0 2 1;"
   sample = strip_page("group Inset isolated; group Panel; mask rect 0 0 4 1; {inside} end; end")
   expect report_on(keeping(["Words"], sample)).contains(`merged with "Flash"`)
+}
+
+// Draws a strip, once each layer named Words has been replaced by this one.
+fn with_new_words(sample: Page, new_words: Str) -> Text {
+  layers = with_words(sample.layers, strip_page(new_words).layers[0])
+  drawing_of(sheet.render(Page { ..sample, layers }, :everything), 8, 1)
+}
+
+fn with_words(layers: [Layer], new_words: Layer) -> List<Layer> {
+  layers.map(layer => match layer.content {
+    :drawing(_, _) => if layer.name == "Words" { new_words } else { layer }
+    :group(blend, inner) => Layer { ..layer, content: :group(blend, with_words(inner, new_words)) }
+  })
+}
+
+test "replaced words don't show the old ones through an inversion" {
+  old_words = "paint Words lettering; black cells 0 0 1 x.x.;"
+  new_words = "paint Words lettering; black cells 0 0 1 .x.x"
+  glow = "invert Glow lettering; area rect 0 0 8 1;"
+  rim = "paint Rim lettering; black rect 7 0 1 1;"
+  (lines, expected) = each(
+    ("group Speech isolated; {old_words} {glow} end", "........"),
+    ("group Speech isolated; {glow} {old_words} end", ".x.x...."),
+    ("paint Balloon lettering; white rect 0 0 8 1; {old_words} {glow} {rim}", "x.x.xxxx"),
+  )
+
+  sample = strip_page(lines)
+  expect with_new_words(sample, new_words) == expected
+  expect with_new_words(keeping(["Words"], sample, each(false, true)).page, new_words) == expected
 }
 
 test "on any page, kept layers are as they were drawn, and so is every pixel" (

@@ -708,3 +708,97 @@ test "a name that would start a comment is refused, until it's quoted" with scen
     expect read_file_bytes("out") is none
   })
 }
+
+const glow = """
+  page 16 8
+  paint Sky
+  black rect 0 0 16 1
+  paint Flash
+  black rect 0 7 16 1
+  group Speech isolated
+  invert Glow lettering
+  area rect 0 2 8 1
+  paint Words lettering
+  black cells 0 2 1 x.x.
+  end
+  invert Flash
+  area rect 10 2 3 1
+  paint Frame
+  black rect 15 2 1 1
+  paint Rim
+  black rect 15 4 1 1
+  """
+
+test "--keep keeps every inversion too, but not paint that shares its name" with scenarios {
+  expect_reduced(
+    glow,
+    "--keep Words",
+    """
+      Before: 8 layers, 3,702 bytes
+      After:  6 layers, 2,660 bytes
+
+      From the top down:
+      "Frame" (artwork)
+        merged with "Rim"
+        apart from "Flash": "Flash" is kept
+      "Flash" (artwork, inverts)
+        apart from "Speech": "Speech" stays a group
+      "Speech" (isolated group)
+        apart from "Sky": "Speech" stays a group
+        stays a group: without it, an inversion would get out at (1, 2) with only the lettering shown
+          "Words" (lettering)
+            apart from "Glow": "Words" is kept
+          "Glow" (lettering, inverts)
+      "Sky" (artwork)
+        merged with "Flash"
+
+      """,
+  )
+}
+
+test "other layers gather past the inversions that --keep keeps" with scenarios {
+  expect_reduced(
+    glow,
+    "--keep Words --gather",
+    """
+      Before: 8 layers, 3,702 bytes
+      After:  5 layers, 2,139 bytes
+
+      From the top down:
+      "Flash" (artwork, inverts)
+        apart from "Speech": "Speech" stays a group
+        apart from "Sky": "Flash" is kept
+      "Speech" (isolated group)
+        apart from "Sky": "Speech" stays a group
+        stays a group: without it, an inversion would get out at (1, 2) with only the lettering shown
+          "Words" (lettering)
+            apart from "Glow": "Words" is kept
+          "Glow" (lettering, inverts)
+      "Sky" (artwork)
+        merged with "Flash", "Frame", "Rim"
+
+      """,
+  )
+}
+
+test "without --keep, inversions are cut and merged" with scenarios {
+  expect_reduced(
+    glow,
+    "",
+    """
+      Before: 8 layers, 3,702 bytes
+      After:  3 layers, 1,613 bytes
+
+      From the top down:
+      "Flash" (artwork)
+        merged with "Frame", "Rim"
+        apart from "Glow": lettering is never merged with artwork
+      "Glow" (lettering)
+        merged with "Words"
+        apart from "Sky": lettering is never merged with artwork
+      "Sky" (artwork)
+        merged with "Flash"
+
+      """,
+  )
+}
