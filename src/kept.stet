@@ -6,14 +6,16 @@ pub data Kept { names: Set<Text> = Set() }
 // A group is never kept, and the names that were merged into a layer don't count.
 pub fn Kept.has(self, layer: Layer) -> Bool { layer.role() is not none and @names.has(layer.name) }
 
-// Lists the drawings that have one of the names, at any depth, from the bottom up. Each is whole,
-// so the list changes if one is cut, takes in another layer or is merged into one.
+// Lists the drawings that have one of the names, and if there are names, those that invert. They're
+// from any depth, and from the bottom up. Each is whole, so the list changes if one is cut, takes
+// in another layer or is merged into one.
 pub spec fn Kept.in_stack(self, layers: [Layer]) -> [Layer] {
   layers.flat_map(layer => @in_layer(layer))
 }
 
 pub spec fn Kept.in_layer(self, layer: Layer) -> [Layer] {
   match layer.content {
+    :drawing(_, :invert(_)) => if @names.is_empty() { [] } else { [layer] }
     :drawing(_, _) => if @names.has(layer.name) { [layer] } else { [] }
     :group(_, inner) => @in_stack(inner)
   }

@@ -1,10 +1,12 @@
+import random
 import ./gather { gather }
 import ./page { Page, View, count_layers }
 import ./page_file
 import ./reduce { Reduction, reduce }
 import ./report { Totals, report }
 import ./sample_pages {
-  Spread, all_layers, composed, random_kept, slow_is_kept, strip_page, telling_points,
+  Spread, all_layers, busy_points, composed, random_kept, random_marks, random_page, slow_is_kept,
+  strip_page, telling_points,
 }
 import ./samples { drawing_of }
 import ./sheet
@@ -149,17 +151,17 @@ test "an inversion that's cut inside a group that stays can then merge there" {
   expect report_on(keeping(["Words"], sample)).contains(`merged with "Flash"`)
 }
 
-// Draws a strip, once each layer named Words has been replaced by this one.
-fn with_new_words(sample: Page, new_words: Str) -> Text {
-  layers = with_words(sample.layers, strip_page(new_words).layers[0])
-  drawing_of(sheet.render(Page { ..sample, layers }, :everything), 8, 1)
+// Puts each of these drawings in the place of those that have its name.
+fn replaced(layers: [Layer], drawings: [Layer]) -> List<Layer> {
+  layers.map(layer => match layer.content {
+    :drawing(_, _) => drawings.first_where(drawing => drawing.name == layer.name) else layer
+    :group(blend, inner) => Layer { ..layer, content: :group(blend, replaced(inner, drawings)) }
+  })
 }
 
-fn with_words(layers: [Layer], new_words: Layer) -> List<Layer> {
-  layers.map(layer => match layer.content {
-    :drawing(_, _) => if layer.name == "Words" { new_words } else { layer }
-    :group(blend, inner) => Layer { ..layer, content: :group(blend, with_words(inner, new_words)) }
-  })
+fn with_new_words(sample: Page, new_words: Str) -> Text {
+  layers = replaced(sample.layers, strip_page(new_words).layers)
+  drawing_of(sheet.render(Page { ..sample, layers }, :everything), 8, 1)
 }
 
 test "replaced words don't show the old ones through an inversion" {
@@ -176,6 +178,44 @@ test "replaced words don't show the old ones through an inversion" {
   sample = strip_page(lines)
   expect with_new_words(sample, new_words) == expected
   expect with_new_words(keeping(["Words"], sample, each(false, true)).page, new_words) == expected
+}
+
+fn without_group_masks(layers: [Layer]) -> List<Layer> {
+  layers.map(layer => {
+    :group(blend, inner) = layer.content else return layer
+    Layer { name: layer.name, content: :group(blend, without_group_masks(inner)) }
+  })
+}
+
+// Takes the isolation away from each group that isn't among those that stayed.
+fn opened(layers: [Layer], stayed: [Layer]) -> List<Layer> {
+  layers.map(layer => {
+    :group(blend, inner) = layer.content else return layer
+    has_stayed = stayed.any(group => group.name == layer.name)
+    Layer {
+      ..layer,
+      content: :group(if has_stayed { blend } else { :pass_through }, opened(inner, stayed)),
+    }
+  })
+}
+
+// A dissolved group's mask and isolation no longer hold the new words in, so the artist's page is
+// judged without them.
+test "whatever replaces the kept layers, the page looks as the artist's would" (seed: u32) {
+  var sample = random_page(seed), rng = random.new(Int(seed) + 3)
+  sample.layers = without_group_masks(sample.layers)
+  names = random_kept(sample, seed).names.keys()
+  if names.is_empty() { return }
+  drawings =
+    names.map(name => Layer { name, content: :drawing(:lettering, random_marks(edit rng)) })
+  saved = keeping(names, sample).page.layers
+  edition = replaced(saved, drawings)
+  expected = replaced(opened(sample.layers, all_layers(saved)), drawings)
+  for view in View.all {
+    for p in busy_points() {
+      expect composed(edition, view, p, :white) == composed(expected, view, p, :white)
+    }
+  }
 }
 
 test "on any page, kept layers are as they were drawn, and so is every pixel" (

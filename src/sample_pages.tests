@@ -255,7 +255,8 @@ pub fn random_kept(sample: Page, seed: u32) -> Kept {
 }
 
 pub fn slow_is_kept(kept: Kept, layer: Layer) -> Bool {
-  layer.content is :drawing(_, _) and kept.names.any(name => name == layer.name)
+  :drawing(_, marks) = layer.content else return false
+  kept.names.any(name => name == layer.name or marks is :invert(_))
 }
 
 pub type Pixel = clear | black | white
