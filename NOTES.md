@@ -32,9 +32,11 @@
     and the page never has more layers than it would without the option.
 11. A kept layer is never merged with another, with or without `--gather`, even if either is blank.
     A layer is kept if it isn't a group, and its own name is exactly one that was given to `--keep`.
+    Whenever `--keep` is given, so is every inverting layer, but not paint or a tone that shares its name.
 12. A kept layer is saved just as it was drawn, with the same names, pixels, pattern and mask. That
     includes whatever its own mask or a group's mask hides.
 13. Which kind of white space parts a sketch's words never changes the page.
+14. With `--keep`, no inversion is merged or cut, so none takes on the shape of kept words.
 
 ## Other rules
 - Layers merge two at a time. Without `--gather`, only neighbors do, and layers are never reordered,
@@ -57,9 +59,9 @@
   tone. What was masked out, or covered by a layer of the same kind, is gone from the new file.
 - An inversion that merges with paint becomes the pixels that it gave, so it won't invert lettering
   that's moved there later. On bare paper they're black, or white where two inversions cancel.
-- When an isolated group is dissolved, each pixel where one kind's inversions would get out is cut
-  from the lowest of them that isn't kept, if that has no paint beneath it in the group. Nothing else
-  is cut, and no inversion is added, to get rid of a group.
+- When an isolated group is dissolved without `--keep`, each pixel where one kind's inversions would get
+  out is cut from the lowest of them, if that has no paint beneath it in the group. Nothing else is
+  cut, and no inversion is added, to get rid of a group.
 - A group stays if its mask is all that hides a pixel which a kept layer in it paints or inverts. The
   report names the highest such layer, unless an inversion would get out too. What the layer's own mask
   or an outer group's hides doesn't count, nor does the space between a tone's dots.

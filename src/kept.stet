@@ -3,8 +3,12 @@ import ./page { Layer }
 
 pub data Kept { names: Set<Text> = Set() }
 
-// A group is never kept, and the names that were merged into a layer don't count.
-pub fn Kept.has(self, layer: Layer) -> Bool { layer.role() is not none and @names.has(layer.name) }
+// A group is never kept, and the names that were merged into a layer don't count. Any name keeps
+// every inversion, since merging or cutting one could give it the shape of the kept words.
+pub fn Kept.has(self, layer: Layer) -> Bool {
+  :drawing(_, marks) = layer.content else return false
+  if marks is :invert(_) { not @names.is_empty() } else { @names.has(layer.name) }
+}
 
 // Lists the drawings that have one of the names, and if there are names, those that invert. They're
 // from any depth, and from the bottom up. Each is whole, so the list changes if one is cut, takes

@@ -59,9 +59,14 @@ test "a layer gathers past a kept one, unless they overlap" {
 test "being kept is the reason before an inversion, and the upper layer is named if both are" {
   sample = strip_page("{words} paint Line; black rect 0 0 1 1; invert Flash; area rect 2 0 1 1")
   expect report_on(keeping([], sample)).contains(`apart from "Line": "Flash" inverts lettering`)
-  expect report_on(keeping(["Line"], sample)).contains(`apart from "Line": "Line" is kept`)
-  expect report_on(keeping(["Line", "Flash"], sample))
-    .contains(`apart from "Line": "Flash" is kept`)
+  for name in ["Words", "Line", "Flash"] {
+    expect report_on(keeping([name], sample)).contains(`apart from "Line": "Flash" is kept`)
+  }
+
+  flash_first =
+    strip_page("{words} invert Flash; area rect 2 0 1 1; paint Line; black rect 0 0 1 1")
+  expect report_on(keeping(["Words"], flash_first)).contains(`apart from "Flash": "Flash" is kept`)
+  expect report_on(keeping(["Line"], flash_first)).contains(`apart from "Flash": "Line" is kept`)
 }
 
 test "it's the reason before weight too" {
@@ -135,20 +140,28 @@ test "an isolated group stays if a kept inversion would get out" {
     .contains("stays a group: without it, an inversion would get out at (2, 0)")
 }
 
-test "it's dissolved if the inversion has paint beneath it, or another can be cut instead" {
+test "it's dissolved if the inversion has paint beneath it, but no other is cut instead" {
   line = "paint Line; black rect 0 0 8 1;"
   expect keeping(["Flash"], strip_page("group Inset isolated; {line} {flash} end")).page
     == strip_page(line + flash)
 
   glow = "invert Glow; area rect 0 0 8 1;"
-  expect keeping(["Flash"], strip_page("group Inset isolated; {flash} {glow} {flash} end")).page
-    == strip_page("{flash} invert Glow; {flash}")
+  sample = strip_page("group Inset isolated; {flash} {glow} {flash} end")
+  expect keeping(["Flash"], sample).page == sample
 }
 
-test "an inversion that's cut inside a group that stays can then merge there" {
+test "nor is an inversion cut inside a group that stays" {
   inside = "{words} paint Line; black rect 0 0 1 1; invert Flash; area rect 0 0 2 1;"
   sample = strip_page("group Inset isolated; group Panel; mask rect 0 0 4 1; {inside} end; end")
-  expect report_on(keeping(["Words"], sample)).contains(`merged with "Flash"`)
+  expect keeping(["Words"], sample).page == sample
+}
+
+test "a group stays if its mask hides part of an inversion that wasn't named" {
+  sample = strip_page("{words} group Panel; mask rect 0 0 4 1; {flash} end")
+  reduction = keeping(["Words"], sample, each(false, true))
+  expect reduction.page == sample
+  expect report_on(reduction)
+    .contains(`stays a group: "Flash" is kept, and the group's mask hides it at (4, 0)`)
 }
 
 // Puts each of these drawings in the place of those that have its name.

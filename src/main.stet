@@ -46,14 +46,15 @@ data Options {
 }
 
 type Command =
-  // merge layers (with --gather, not just neighbors) but none you --keep, and explain the rest
+  // merge layers (--gather: not just neighbors; --keep: none named or inverting), explain the rest
   | reduce(page: cli.File, output: cli.File, Reduce)
   | render(page: cli.File, picture: cli.File, Render)  // draw a page as a PNG file
   | pack(sketch: cli.File, page: cli.File)             // make a page from a text file of shapes
 
 data Reduce {
-  gathers: Bool,                  // also merge layers across those that they don't overlap
-  kept_names: List<cli.AnyText>,  // save every layer with this name as it was drawn
+  gathers: Bool,  // also merge layers across those that they don't overlap
+  // save as drawn each layer with this name, and every inverting layer
+  kept_names: List<cli.AnyText>,
 }
 
 data Render {

@@ -657,6 +657,7 @@ test "only reduce takes --keep, and the help lists it" with scenarios {
     write_file("sketch", talk)
     expect run_command("--help").stdout.contains("--keep")
     expect run_command("reduce --help").stdout.contains("--keep NAME")
+    expect run_command("reduce --help").stdout.contains("every inverting layer")
     for command in ["render in.mlp", "pack sketch"] {
       expect run_command("{command} out --keep Words").exit_code == 2
     }

@@ -155,12 +155,16 @@ fn combined(frame: Frame, beneath: [Layer], role: Role, both: Sheet) -> Marks fa
     }
   }
 
+  claim if succeeds and result is :invert(_) {
+    any p: Point { both.at(p) == :invert }
+  }
+
   claim if fails Obstacle(obstacle) {
     cannot_be_one_layer(obstacle, frame, beneath, role, p => both.at(p))
   }
 
   inverted = clipped(both.inversions(), frame.window)
-  if inverted.is_empty() { return :paint(both.paint) }
+  if inverted.sample() is none { return :paint(both.paint) }
   if clipped(both.paint.opaque, frame.window).sample() is none { return :invert(both.inversions()) }
 
   var painted = backdrop(frame.base, beneath, view_of(role), inverted)

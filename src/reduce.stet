@@ -77,16 +77,13 @@ pub fn reduce_within(take budget: Budget, page: Page, kept: Kept = Kept {}) -> R
   }
 
   paper = Frame { base: :paper, kept }
-
-  // A step that was refused may be allowed on another pass. Bytes that are saved higher up can pay
-  // for it. Or it's in a group that stays for a kept layer, and an inversion that was in its way is
-  // cut when the group around that one is dissolved.
-  needs_one_pass = budget.spare_bytes is none and kept.names.is_empty()
   var layers = copy page.layers
   loop {
+    // Bytes that are saved higher up can pay for a step that was refused, so that takes another
+    // pass.
     count = count_layers(layers)
     layers = reduce_stack(edit budget, paper, layers)
-    if needs_one_pass or count_layers(layers) == count { break }
+    if budget.spare_bytes is none or count_layers(layers) == count { break }
   }
 
   Reduction { page: Page { width: page.width, height: page.height, layers }, budget, kept }
@@ -111,6 +108,7 @@ fn reduce_stack(edit budget: Budget, frame: Frame, layers: [Layer]) -> List<Laye
     }
 
     invariant roster(stack) == roster(layers[..at])
+    invariant frame.kept.are_intact(stack, layers[..at])
 
     place(edit budget, frame, edit stack, reduce_inside(edit budget, frame, layer))
   }
