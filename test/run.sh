@@ -52,6 +52,12 @@ expect_text err 'the report would be printed into this page'
 expect_exit 2 "$PROGRAM" reduce moon.mlp out --replace
 expect_text err 'the report would be printed into this page'
 
+# Nor is an error message.
+expect_exit 2 sh -c '"$PROGRAM" reduce moon.mlp never.mlp >> moon.mlp 2>&1'
+cmp moon.mlp kept.mlp
+expect_exit 2 sh -c '"$PROGRAM" render moon.mlp /dev/stderr 2>> moon.mlp'
+cmp moon.mlp kept.mlp
+
 # Another page isn't replaced, however it's reached.
 ln -s kept.mlp to_kept.mlp
 ln -s nothing dangling
