@@ -22,8 +22,8 @@
    their merge.
 5. The file that's written is never heavier than the one that was read, even if merges are left
    unmade. It needn't be strictly lighter.
-6. No command changes the file that it reads, even with `--replace`. A damaged one is refused, not
-   half read.
+6. No command changes the file that it reads, even with `--replace` or by an error message. A damaged
+   one is refused, not half read.
 7. Without `--replace`, no command saves over a file that's already there, or that turns up while it
    works. Of two such runs that save to one new name at once, only one succeeds.
 8. Paint never becomes an inversion.
@@ -72,6 +72,8 @@
 - If nothing can be merged, the page is saved all the same.
 - `reduce` refuses, with exit code 2, if standard output is its page or its output, since the report
   would damage that. So only `render` and `pack` can save to /dev/stdout.
+- No message goes into a file that the command would refuse as its output, even if it fails for another
+  reason first. An output that it may replace, or a stream that it accepts, still gets the message.
 - A name that's taken is the last thing to be refused: after an input that's invalid or can't be read,
   a `--keep` that matches no layer, a report that would be printed into a page, and an output that is
   the input, in that order.

@@ -1,7 +1,9 @@
 // The command line, and the files that it names.
 import backoff
 import cli
+import exec
 import io
+import net
 import system
 import ./gather { gather }
 import ./kept { Kept, has_drawing }
@@ -37,6 +39,14 @@ claim before io.with_stdout(_) {
   (every io.read(input, _) returned _ { would_keep_prints(input) returned false })
     and (every io.save(output, _, _) returned _ { would_keep_prints(output) returned false })
     and (every io.save_new(output, _, _) returned _ { would_keep_prints(output) returned false })
+}
+
+// So could an error message.
+claim never uses Stderr
+claim never uses Log except [io.report, cli.report, io.save_new]
+
+claim before io.report(_, _) {
+  every io.read(input, _) returned _ { would_keep_errors(input) returned false }
 }
 
 // Merges the layers of a manga page wherever the picture stays the same.
@@ -96,6 +106,8 @@ fn save(input: cli.File, output: cli.File, bytes: [u8], may_replace: Bool) {
     fail Failure.same_file("{output.path()}: the output would replace the input")
   }
 
+  if would_keep_errors(input.path()) { close_stderr() }
+
   {
     if may_replace { save_over(output.path(), bytes) } else { save_if_free(output.path(), bytes) }
   } catch e {
@@ -143,6 +155,22 @@ fn is_stream(path: Path, found: io.Stat) -> Bool {
 // nothing.
 fn would_keep_prints(path: Path) -> Bool {
   io.is_same_file(path, "/dev/stdout") and io.stat(path)?.kind != :char_device
+}
+
+// Says whether an error message would end up in this file. A terminal or a pipe can't be damaged.
+// Nor is a name that can't be looked up a reason to hide the message, which is likely about it.
+fn would_keep_errors(path: Path) -> Bool {
+  {
+    io.is_same_file(path, "/dev/stderr") and io.stat(path)?.kind is some(:file | :block_device)
+  } catch _ {
+    false
+  }
+}
+
+// Puts /dev/null in its place. The library and the runtime have messages of their own, as when a
+// save has to wait or the disk is full.
+fn close_stderr() {
+  if Exec.standard_stream(:error) is :ok(stream) { Net.close(stream) }
 }
 
 fn refuse_printing_into(page: cli.File) {
@@ -229,6 +257,12 @@ fn pack(input: cli.File, output: cli.File, may_replace: Bool) {
   save(input, output, page_file.encode(found), may_replace)
 }
 
+fn Command.files(self) -> (cli.File, cli.File) {
+  match self {
+    :reduce(input, output, _) | :render(input, output, _) | :pack(input, output) => (input, output)
+  }
+}
+
 fn run(command: Command, may_replace: Bool) {
   match command {
     :reduce(input, output, options) => reduce_file(input, output, options, may_replace)
@@ -237,7 +271,25 @@ fn run(command: Command, may_replace: Bool) {
   }
 }
 
-fn report_error(exit_code: u8, message: Str) -> u8 {
+// Says whether the command refuses a file as its output, or would have if it had got that far.
+fn is_refused(output: Path, options: Options) -> Bool {
+  found = io.stat(output) else return false
+  (not options.may_replace and not is_stream(output, found))
+    or (options.command is :reduce(_, _, _) and would_keep_prints(output))
+}
+
+fn would_errors_damage(options: Options) -> Bool {
+  (input, output) = options.command.files()
+  if would_keep_errors(input.path()) { return true }
+  would_keep_errors(output.path()) and (is_refused(output.path(), options) catch _ { true })
+}
+
+fn report_error(options: Options, exit_code: u8, message: Str) -> u8 {
+  if would_errors_damage(options) {
+    close_stderr()
+    return exit_code
+  }
+
   io.report(exit_code, "manga-layers: {system.unquoted_line(message)}")
 }
 
@@ -245,12 +297,12 @@ fn main() -> u8 {
   options = cli.read<Options>("manga-layers") catch e { return cli.report(e) }
   run(options.command, options.may_replace) catch failure {
     return match failure {
-      :invalid_input(message) => report_error(1, message)
+      :invalid_input(message) => report_error(options, 1, message)
       :unknown_layer(message)
         | :same_file(message)
         | :name_taken(message)
-        | :read_failed(message) => report_error(2, message)
-      :write_failed(message) => report_error(3, message)
+        | :read_failed(message) => report_error(options, 2, message)
+      :write_failed(message) => report_error(options, 3, message)
     }
   }
 

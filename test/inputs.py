@@ -1,5 +1,6 @@
 #!/usr/bin/env python3
 """Checks that no command changes the file that it reads or refuses, wherever its streams lead."""
+import fcntl
 import itertools
 import os
 import pathlib
@@ -7,6 +8,7 @@ import pty
 import shutil
 import subprocess
 import tempfile
+import time
 
 PROGRAM = os.environ["PROGRAM"]
 SKETCH = b"page 8 1\npaint Sky\nblack rect 0 0 8 1\n"
@@ -78,7 +80,19 @@ assert run(folder, "render /dev/stdin taken < input 2>> input")[0] == 2
 assert run(folder, "render input taken 2>&-")[0] == 2
 assert (folder / "input").read_bytes() == PAGE
 
-# A terminal gets it too, even if it's the input.
+# A save that has waited 10 seconds for another says so, but not in its input.
+with open(folder / ".out.mlp.8cf76d3d18444946.saving~", "w") as other_save, open(folder / "input", "a") as stderr:
+    fcntl.lockf(other_save, fcntl.LOCK_EX)
+    waiting = subprocess.Popen([PROGRAM, "render", "input", "out.mlp"], cwd=folder, stderr=stderr)
+    time.sleep(12)
+assert waiting.wait(timeout=60) == 0 and (folder / "input").read_bytes() == PAGE
+
+# Nor does one that's blocked by something that it can't remove.
+(folder / "out.mlp").unlink()
+(folder / ".out.mlp.8cf76d3d18444946.saving~").mkdir()
+assert run(folder, "render input out.mlp 2>> input")[0] == 3 and (folder / "input").read_bytes() == PAGE
+
+# A terminal gets a message, even if it's the input.
 keyboard, terminal = pty.openpty()
 os.write(keyboard, b"Hello\n\x04\x04")
 done = subprocess.run([PROGRAM, "pack", "/dev/stdin", "new"], stdin=terminal, stderr=terminal, timeout=60)
