@@ -803,3 +803,26 @@ test "without --keep, inversions are cut and merged" with scenarios {
       """,
   )
 }
+
+const leftover = ".out.mlp.8cf76d3d18444946.saving~"
+
+fn must_be_renamed(input: Str) -> CommandResult {
+  refusal(
+    2,
+    "{input}: an interrupted save left this file, and the next may remove it, so rename it first",
+  )
+}
+
+test "what an interrupted save left behind is refused as an input, and is still there"
+    with scenarios {
+  drawing = "page 8 1\npaint Sky\nblack rect 0 0 8 1\n"
+  page_bytes = page_file.encode(sketch.parse(drawing))
+  (command, contents) =
+    each(("pack", copy drawing.bytes), ("reduce", page_bytes), ("render", page_bytes))
+  scenarios.run(main, autostart: false, files: [(leftover, contents)], () => {
+    outcome = run_command("{command} {leftover} out.mlp")
+    expect read_file_bytes(leftover) == contents
+    expect outcome == must_be_renamed(leftover)
+    expect read_file_bytes("out.mlp") is none
+  })
+}
