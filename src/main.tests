@@ -826,3 +826,63 @@ test "what an interrupted save left behind is refused as an input, and is still 
     expect read_file_bytes("out.mlp") is none
   })
 }
+
+// Lists the other names that are in the folder at some point of a save, so that a kill could leave
+// them behind.
+fn passing_names(output: Str, option: Str) -> List<Text> {
+  var found = Set<Text>()
+  before = folder_state().map(entry => entry.0)
+  for operation in 1..=40 {
+    (_, seen) = sim.pause_at_file_operation(
+      operation,
+      1m,
+      () => run_command("pack sketch {output}{option}"),
+      _ => folder_state().map(entry => entry.0),
+    )
+
+    if operation == 40 { expect seen is none }  // So no operation was left out.
+    found.extend((seen else []).filter(name => name != output and not before.has(name)))
+    main_host().run_function(() => io.remove("./{output}"))
+  }
+
+  found.keys()
+}
+
+test "any file that a save could leave is refused first, by any link and with any output"
+    with scenarios {
+  (saved, option) = (each("out.mlp", "ページ.png", "a".repeat(250)), each("", " --replace"))
+  with_inputs(() => {
+    names = passing_names(saved, option)
+    expect not names.is_empty()
+    for name in names {
+      write_file(name, read_file_bytes(each("in.mlp", "notes")) else panic("it's there"))
+      main_host().run_function(() => {
+        file_details.make_symlink(system.any_path(name), "link")
+        file_details.make_symlink("link", "far")
+      })
+
+      before = folder_state()
+      for command in ["reduce", "reduce --keep Moon", "render", "pack"] {
+        for input in [name, "./{name}", "link", "far"] {
+          for output in [saved, "other", "notes", input] {
+            expect run_command("{command} {input} {output}{option}") == must_be_renamed(input)
+          }
+        }
+      }
+
+      expect folder_state() == before
+      main_host().run_function(() => {
+        for path in [name, "link", "far"] { io.remove("./{path}") }
+      })
+    }
+  })
+}
+
+test "a name that only looks like a leftover's is read, and is still there" with scenarios {
+  name = each("out.mlp.saving~", ".out.mlp.saving~", leftover[1..], ".partial-tree-of-out.mlp")
+  bytes = page_file.encode(random_page(1))
+  scenarios.run(main, autostart: false, files: [(name, bytes)], () => {
+    expect run_command("reduce {name} out.mlp").exit_code == 0
+    expect read_file_bytes(name) == bytes
+  })
+}

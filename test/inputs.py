@@ -80,8 +80,20 @@ assert run(folder, "render /dev/stdin taken < input 2>> input")[0] == 2
 assert run(folder, "render input taken 2>&-")[0] == 2
 assert (folder / "input").read_bytes() == PAGE
 
+# An interrupted save's leftover is refused through a stream too. A second name for it is safe to read.
+leftover = folder / ".out.mlp.8cf76d3d18444946.saving~"
+leftover.write_bytes(PAGE)
+for line in [f"/dev/stdin out.mlp < {leftover.name}", f"/dev/fd/3 out.mlp 3< {leftover.name}"]:
+    code, message = run(folder, f"reduce {line}")
+    assert code == 2 and b"rename" in message and leftover.read_bytes() == PAGE, (line, message)
+assert run(folder, f"reduce {leftover.name} out.mlp 2>> {leftover.name}") == (2, b"")
+os.link(leftover, folder / "rescued")
+assert run(folder, "reduce rescued out.mlp")[0] == 0 and (folder / "rescued").read_bytes() == PAGE
+(folder / "out.mlp").unlink()
+assert subprocess.run([PROGRAM, "render", "/dev/stdin", "/dev/null"], input=PAGE).returncode == 0
+
 # A save that has waited 10 seconds for another says so, but not in its input.
-with open(folder / ".out.mlp.8cf76d3d18444946.saving~", "w") as other_save, open(folder / "input", "a") as stderr:
+with open(leftover, "w") as other_save, open(folder / "input", "a") as stderr:
     fcntl.lockf(other_save, fcntl.LOCK_EX)
     waiting = subprocess.Popen([PROGRAM, "render", "input", "out.mlp"], cwd=folder, stderr=stderr)
     time.sleep(12)
@@ -89,7 +101,7 @@ assert waiting.wait(timeout=60) == 0 and (folder / "input").read_bytes() == PAGE
 
 # Nor does one that's blocked by something that it can't remove.
 (folder / "out.mlp").unlink()
-(folder / ".out.mlp.8cf76d3d18444946.saving~").mkdir()
+leftover.mkdir()
 assert run(folder, "render input out.mlp 2>> input")[0] == 3 and (folder / "input").read_bytes() == PAGE
 
 # A terminal gets a message, even if it's the input.
