@@ -22,8 +22,8 @@
    their merge.
 5. The file that's written is never heavier than the one that was read, even if merges are left
    unmade. It needn't be strictly lighter.
-6. No command changes the file that it reads, even with `--replace` or by an error message. A damaged
-   one is refused, not half read.
+6. No command changes or removes the file that it reads, even with `--replace` or by an error message.
+   A damaged one is refused, not half read.
 7. Without `--replace`, no command saves over a file that's already there, or that turns up while it
    works. Of two such runs that save to one new name at once, only one succeeds.
 8. Paint never becomes an inversion.
@@ -74,9 +74,11 @@
   would damage that. So only `render` and `pack` can save to /dev/stdout.
 - No message goes into a file that the command would refuse as its output, even if it fails for another
   reason first. An output that it may replace, or a stream that it accepts, still gets the message.
-- A name that's taken is the last thing to be refused: after an input that's invalid or can't be read,
-  a `--keep` that matches no layer, a report that would be printed into a page, and an output that is
-  the input, in that order.
+- A name that's taken is the last thing to be refused: after an input that's an interrupted save's
+  leftover, one that's invalid or can't be read, a `--keep` that matches no layer, a report that would
+  be printed into a page, and an output that is the input, in that order.
+- A leftover is known by its name, once symbolic links and streams such as /dev/stdin are followed. A
+  hard link to it under another name is read as usual, since a save leaves that name and its bytes alone.
 - /dev/stdout and /dev/stderr need no `--replace`, whatever file the shell has connected them to.
   Another descriptor, such as /dev/fd/3, needs it if its file isn't empty.
 - A folder, a named pipe or a loop of links as the output gives 3, with or without `--replace`.

@@ -2,6 +2,7 @@
 import backoff
 import cli
 import exec
+import file_trees
 import io
 import net
 import system
@@ -23,6 +24,9 @@ claim before io.save_new(path, _, _) { is_no_input(path) }
 spec fn is_no_input(path: Path) -> Bool {
   every io.read(input, _) returned _ { io.is_same_file(input, path) returned false }
 }
+
+// A save also removes what an interrupted one left behind, so no such file is ever read.
+claim before io.read(path, _) { is_leftover(path) returned false }
 
 // `io.save` can replace a file, so it needs --replace, unless the output is a stream or was just
 // seen not to be a file. `io.save_new` only takes a name that's free.
@@ -79,12 +83,31 @@ Render is cli.Cli { show as "--show" }
 type Failure =
   | invalid_input(Text)
   | unknown_layer(Text)
+  | leftover_input(Text)
   | same_file(Text)
   | name_taken(Text)
   | read_failed(Text)
   | write_failed(Text)
 
+// Says whether a path leads to the hidden file that a save writes before it renames it. If the
+// links can't be followed, there's only the name to go by.
+fn is_leftover(path: Path) -> Bool {
+  real_path = io.real_path(path) catch e {
+    if e.reason is :missing { return false }
+    path.display()
+  }
+
+  name = real_path.cut_last('/').1 else real_path
+  name.ends_with(".saving~") and file_trees.is_unfinished(name)
+}
+
 fn read(file: cli.File) -> List<u8> {
+  if is_leftover(file.path()) {
+    fail Failure.leftover_input(
+      "{file.path()}: an interrupted save left this file, and the next may remove it, so rename it first"
+    )
+  }
+
   io.read(file.path()) catch e { fail Failure.read_failed("{e}") }
 }
 
@@ -299,6 +322,7 @@ fn main() -> u8 {
     return match failure {
       :invalid_input(message) => report_error(options, 1, message)
       :unknown_layer(message)
+        | :leftover_input(message)
         | :same_file(message)
         | :name_taken(message)
         | :read_failed(message) => report_error(options, 2, message)
