@@ -1,0 +1,46 @@
+#!/usr/bin/env python3
+"""Gathers B4 pages of 250 different tones side by side, which README.md gives 16 seconds."""
+import hashlib
+import os
+import resource
+import subprocess
+
+MAX_SECONDS = 16
+
+
+def limit_time():
+    """Counts the processor's time, which other tests that run meanwhile don't add to."""
+    resource.setrlimit(resource.RLIMIT_CPU, (MAX_SECONDS, MAX_SECONDS))
+
+
+def run(*arguments):
+    command = [os.environ["PROGRAM"], *arguments, "--replace"]
+    return subprocess.run(command, check=True, stdout=subprocess.PIPE, preexec_fn=limit_time).stdout
+
+
+def cells(width, height, is_dot):
+    return "/".join("".join("x" if is_dot(x, y) else "." for x in range(width)) for y in range(height))
+
+
+def place(i):
+    return f"{i % 14 * 860} {i // 14 * 950} 840 930"
+
+
+def square_dots(i):
+    period, size = 20 + i % 15, 2 + i // 15
+    return f"black {cells(period, period, lambda x, y: x < size and y < size)}\narea rect {place(i)}"
+
+
+# Each digest is of the file and the report that come of trying every merge in full.
+PAGES = {
+    square_dots: "205539b29d359d93",
+}
+
+for tone, expected in PAGES.items():
+    with open("page.sketch", "w") as file:
+        file.write("page 12142 17197\n" + "".join(f"tone T{i} {tone(i)}\n" for i in range(250)))
+    run("pack", "page.sketch", "page.mlp")
+    report = run("reduce", "page.mlp", "light.mlp", "--gather")
+    with open("light.mlp", "rb") as file:
+        digest = hashlib.sha256(file.read() + report).hexdigest()[:16]
+    assert digest == expected, (tone.__name__, digest)
