@@ -2,6 +2,7 @@
 """Gathers B4 pages of 250 different tones side by side, which README.md gives 16 seconds."""
 import hashlib
 import os
+import random
 import resource
 import subprocess
 
@@ -31,9 +32,33 @@ def square_dots(i):
     return f"black {cells(period, period, lambda x, y: x < size and y < size)}\narea rect {place(i)}"
 
 
+def round_dots(i):
+    """These come in both inks, and each is masked to an oval."""
+    period, radius = 20 + i % 15, 2 + i // 15 / 2
+    dots = cells(period, period, lambda x, y: (x - period / 2) ** 2 + (y - period / 2) ** 2 < radius ** 2)
+    return f"{['black', 'white'][i % 2]} {dots}\narea rect {place(i)}\nmask oval {place(i)}"
+
+
+def fine_noise(i):
+    return noise(i, 4, 8)
+
+
+def coarse_noise(i):
+    return noise(i, 33, 64)
+
+
+def noise(i, smallest, largest):
+    rng = random.Random(i)
+    width, height = (smallest + int(rng.random() * (largest - smallest + 1)) for _ in range(2))
+    return f"black {cells(width, height, lambda x, y: rng.random() < 0.3)}\narea rect {place(i)}"
+
+
 # Each digest is of the file and the report that come of trying every merge in full.
 PAGES = {
     square_dots: "205539b29d359d93",
+    round_dots: "943018158dcd3776",
+    fine_noise: "ad6d08f85fbdc823",
+    coarse_noise: "240eed28c790af95",
 }
 
 for tone, expected in PAGES.items():
