@@ -16,16 +16,19 @@ pub spec fn Pattern.has(self, p: Point) -> Bool {
 pub fn Pattern.dots_within(self, area: Bitmap) -> Bitmap {
   claim every p: Point { result.has(p) == (area.has(p) and @has(p)) }
 
-  // Tiles that start at the same place in the cell are alike, so each is only made once.
-  var by_phase = Map<Phase, Tile>(), dots = Bitmap()
+  // Tiles that start at the same place in the cell are alike, so each is only made once. Those
+  // that start at the same x in it have the same words, in another order.
+  var by_phase = Map<Phase, Tile>(), words_by_x = Map<u8, List<u64>>(), dots = Bitmap()
   for spot, _ in area.tiles {
     invariant every start, made in by_phase { @is_tile_at(start, made) }
+    invariant every x, words in words_by_x { @are_words_at(x, words) }
     invariant every p: Point {
       if area.has(p) and not _rest.has(p.spot()) { dots.has(p) == @has(p) }
     }
 
     phase = @phase_at(spot)
-    if not by_phase.has(phase) { by_phase[phase] = @tile_at(phase) }
+    if not words_by_x.has(phase.x) { words_by_x[phase.x] = @words_at(phase.x) }
+    if not by_phase.has(phase) { by_phase[phase] = @tile_at(phase, words_by_x[phase.x]) }
     dots.put(spot, by_phase[phase])
   }
 
@@ -54,15 +57,26 @@ spec fn Pattern.is_tile_at(self, phase: Phase, made: Tile) -> Bool {
   }
 }
 
-fn Pattern.tile_at(self, phase: Phase) -> Tile {
+spec fn Pattern.are_words_at(self, start: u8, words: [u64]) -> Bool {
+  words.size == @rows.size and every y, word in words {
+    every x in 0..64 { has_bit(word, x) == has_bit(@rows[y], (start + x) % @width) }
+  }
+}
+
+fn Pattern.tile_at(self, phase: Phase, words: [u64]) -> Tile {
+  proved require @are_words_at(phase.x, words)
   claim @is_tile_at(phase, result)
 
   var rows = tile.blank_rows
-  for y in 0..tile.side {
-    rows[y] = @word_at(phase.x, @rows[(phase.y + y) % @rows.size])
-  }
+  for y in 0..tile.side { rows[y] = words[(phase.y + y) % @rows.size] }
 
   Frozen.of(rows)
+}
+
+fn Pattern.words_at(self, start: u8) -> List<u64> {
+  claim @are_words_at(start, result)
+
+  @rows.map(row => @word_at(start, row))
 }
 
 // Repeats one row of the cell across a word.
