@@ -2,7 +2,8 @@
 part proofs/gather
 
 import ./bitmap { Point }
-import ./budget { Budget }
+import ./budget { Budget, Heavier }
+import ./estimate { Estimates }
 import ./frame { Frame }
 import ./kept { Kept }
 import ./meaning {
@@ -97,7 +98,7 @@ fn gather_stack(edit budget: Budget, frame: Frame, layers: [Layer]) -> List<Laye
     }
   }
 
-  var stack = List<Layer>()
+  var stack = List<Layer>(), estimates = Estimates()
   for at, layer in layers {
     invariant budget.has_paid(old budget, weight(stack) - weight(layers[..at]))
     invariant stack_count(stack) <= stack_count(layers[..at])
@@ -112,7 +113,7 @@ fn gather_stack(edit budget: Budget, frame: Frame, layers: [Layer]) -> List<Laye
     if layer.content is :group(_, _) {
       stack.push(gather_inside(edit budget, frame, layer))
     } else {
-      gather_down(edit budget, frame, edit stack, layer)
+      gather_down(edit budget, edit estimates, frame, edit stack, layer)
     }
   }
 
@@ -142,7 +143,13 @@ fn gather_inside(edit budget: Budget, frame: Frame, group: Layer) -> Layer {
 }
 
 // Merges a layer into the lowest in its reach that will have it, or else puts it on the stack.
-fn gather_down(edit budget: Budget, frame: Frame, edit stack: List<Layer>, layer: Layer) {
+fn gather_down(
+  edit budget: Budget,
+  edit estimates: Estimates,
+  frame: Frame,
+  edit stack: List<Layer>,
+  layer: Layer,
+) {
   // It either stays on top or joins one layer of its own role, and it passes none that it overlaps.
   claim identical(stack[..], (old stack) + [layer]) or any at in 0..stack.size {
     identical(stack[..], (old stack).with_item_at(at, stack[at]))
@@ -184,7 +191,13 @@ fn gather_down(edit budget: Budget, frame: Frame, edit stack: List<Layer>, layer
       budget.spare_bytes is not none or has_obstacle(frame, stack[..tried], stack[tried], layer)
     }
 
-    merged = budget.merge(frame, stack[..at], stack[at], layer) catch _ { continue }
+    if estimates.rule_out(budget, stack, at, layer) { continue }
+    merged = budget.merge(frame, stack[..at], stack[at], layer) catch e {
+      // One that's weighed from further up than its neighbor is likely to be weighed again.
+      if e is Heavier(_) and at < stack.size - 1 { estimates.learn(at, stack[at]) }
+      continue
+    }
+
     prove can_pass(frame.window, stack[at + 1..], layer)
     proof names_are_kept(stack, at, merged, layer)
     proof kept_are_left(frame.kept, stack, at, merged, layer)
@@ -201,6 +214,8 @@ fn gather_down(edit budget: Budget, frame: Frame, edit stack: List<Layer>, layer
     }
 
     stack[at] = merged
+    estimates.forget(at)
+    estimates.forget(stack.size)
     return
   }
 

@@ -131,6 +131,28 @@ test "a layer that's too heavy for the lowest merges into the next" {
   expect listing(gather_own(sketch.parse(two_tones + more)).page.layers) == "Sky Word+Dot Sea+Wave"
 }
 
+// Adds these layers to the two tones, each after lettering that keeps it from its neighbor.
+fn gathered_over_tones(layers: [Text]) -> Text {
+  more = layers.map(layer => "paint Gap lettering;{layer};".replace(";", "\n")).join("")
+  listing(gather_within(Limit.tight.budget, sketch.parse(two_tones + more)).page.layers)
+}
+
+test "a tone isn't taken for the heavy one that merged just before it" {
+  wave = "tone Wave black xx.../.....; area rect 0 128 64 64"
+  expect gathered_over_tones([wave, "tone Blank black x"]) == "Sky+Blank Word+Gap+Gap Sea+Wave"
+}
+
+test "a tone is weighed as the last merge has left it" {
+  // The foam is weighed against the sea from above the sign, before the wave joins the sea.
+  sign = "paint Sign lettering; white rect 250 64 1 1"
+  foam = "tone Foam black x....../.......; area rect 0 128 64 64"
+  wave = "tone Wave black xx.../.....; area oval 64 128 192 128"
+  cover = "tone Cover black x; area rect 64 128 192 128"
+  ripple = "tone Ripple black xx.../.....; area rect 0 64 64 64"
+  expect gathered_over_tones([sign, foam, wave, cover, ripple])
+    == "Sky Word+Gap+Gap+Gap Sea+Wave+Cover+Ripple+Foam Gap+Sign+Gap"
+}
+
 test "many scattered pages gather, and many would be too heavy, so these tests have work to do" {
   samples = List.filled_by(30, seed => scattered_page(u32(seed)))
   expect samples.count(sample => gather_own(sample).budget.spare_bytes is not none) >= 5

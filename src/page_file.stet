@@ -48,6 +48,12 @@ pub fn size_of(layer: Layer) -> Size {
   out.size
 }
 
+// A layer takes at least this many bytes if its bitmaps list so many tiles, of which so many are
+// different and not solid. Each that's listed has a gap and a code, and each new one has its rows.
+pub fn least_size(listed_tiles: Int, different_tiles: Int) -> Int {
+  2 * listed_tiles + 8 * tile.side * different_tiles
+}
+
 pub spec fn weight(layers: [Layer]) -> Int { layers.sum(layer => layer_weight(layer)) }
 
 pub spec fn layer_weight(layer: Layer) -> Int {

@@ -1,5 +1,6 @@
 // Gathers a page by looking at each pixel, and compares the real code with that. Only the merging
 // of two layers and of neighbors is shared, which has its own tests.
+import random
 import ./bitmap { Bitmap }
 import ./budget { Budget }
 import ./frame { Frame }
@@ -10,6 +11,7 @@ import ./reduce { Reduction, reduce_within }
 import ./sample_pages {
   Limit, random_kept, random_page, scattered_page, slow_is_kept, slow_overlap,
 }
+import ./sketch
 
 // `masks` are those of the groups around the stack.
 fn slow_round(edit budget: Budget, frame: Frame, masks: List<Bitmap>, edit stack: List<Layer>) {
@@ -53,6 +55,24 @@ fn slow_gather(budget: Budget, sample: Page, kept: Kept) -> Reduction {
   var done = reduce_within(budget, sample, kept)
   slow_round(edit done.budget, Frame { base: :paper, kept }, [], edit done.page.layers)
   if done.page == sample { done } else { slow_gather(done.budget, done.page, kept) }
+}
+
+// Tones of a few kinds in whole tiles, so that some join, and those that don't are heavy together.
+// Their cells divide 6 by 10 pixels, so any overlap is at one of the telling points.
+fn toned_page(seed: u32) -> Page {
+  var rng = random.new(seed), text = "page 320 66\n"
+  for at in 0..10 {
+    cells = ["x", ".", "x./..", "x../.x.", "xx..../......"][rng.below(5)]
+    text.add("tone {at} {["black", "white"][rng.below(2)]} {cells}\n")
+    text.add("area rect {128 + 64 * rng.below(3)} 0 {64 * rng.between(1, 2)} 64\n")
+  }
+
+  sketch.parse(text)
+}
+
+test "no merge of tones that fits is passed over" (seed: u32, spare_bytes: u16) {
+  (budget, sample) = (Budget { spare_bytes: Int(spare_bytes) % 4096 }, toned_page(seed))
+  expect gather_within(budget, sample) == slow_gather(budget, sample, Kept {})
 }
 
 test "gathering gives what the slow way does" (seed: u32, limit: Limit) {
