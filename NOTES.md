@@ -1,14 +1,5 @@
 # Notes
 
-## Open questions
-- **Should a group stay when dissolving it would change a kept layer?** The ticket for `--keep` asks
-  for a kept layer's groups to be "dissolved as usual". But that cuts the layer to the group's mask, or
-  trims an inversion, against rule 12, and leaving it whole would change the picture, against rules 1
-  to 3. For now the group stays, in just those cases, and the report says why.
-- **Should an inversion above a kept layer still merge with paint?** It then becomes the pixels that it
-  gave, so the merged layer can hold a negative of the kept words after they're replaced. For now it
-  does, since "the other layers merge as usual". Keeping the inversion too prevents it.
-
 ## Rules that must always hold
 1. With all lettering shown, the page has exactly the pixels that it had.
 2. With all lettering hidden, it has too, so drawing behind a speech balloon is kept. Balloons are
@@ -62,9 +53,10 @@
 - When an isolated group is dissolved without `--keep`, each pixel where one kind's inversions would get
   out is cut from the lowest of them, if that has no paint beneath it in the group. Nothing else is
   cut, and no inversion is added, to get rid of a group.
-- A group stays if its mask is all that hides a pixel which a kept layer in it paints or inverts. The
-  report names the highest such layer, unless an inversion would get out too. What the layer's own mask
-  or an outer group's hides doesn't count, nor does the space between a tone's dots.
+- A group stays if its mask is all that hides a pixel which one of its own kept layers paints or inverts.
+  Those of an inner group that stays don't count, since that group takes on the mask. The report names
+  the highest such layer, unless an inversion would get out too. What the layer's own mask or an outer
+  group's hides doesn't count, nor does the space between a tone's dots.
 - Between two layers of one kind, "is kept" comes before any reason of inversion or weight, and names
   the upper one if both are kept. A kept layer gets the same `can't pass` line as any other.
 - A merge is judged by the two layers, those beneath them and the masks of the groups around them. So
