@@ -11,6 +11,7 @@ import mlp
 import weekly
 
 VIEWS = ["everything", "artwork", "lettering"]
+INVERT = 3  # The kind that an inverting layer has in a file.
 SMALL = (701, 997)  # This is small enough for the second reader and renderer.
 
 
@@ -53,6 +54,11 @@ def keep_page(width, height, seed):
             for path in ["page.mlp", "light.mlp"]
         )
         assert len(original) == 16 and reduced == original, seed
+        original, reduced = (
+            [drawing for drawing in mlp.Page(path).drawings if drawing[1] == INVERT]
+            for path in ["page.mlp", "light.mlp"]
+        )
+        assert len(original) >= 6 and reduced == original, seed
 
 
 WAYS = [reduce_page, gather_page, keep_page]
