@@ -886,3 +886,143 @@ test "a name that only looks like a leftover's is read, and is still there" with
     expect read_file_bytes(name) == bytes
   })
 }
+
+const face = """
+  page 16 8
+  paint Face
+  black rect 0 0 4 1
+  paint "Hair 1"
+  black rect 1 4 1 1
+  paint "Hair 2"
+  black rect 2 4 1 1
+  paint "Hair 3"
+  black rect 3 4 1 1
+  paint "Hair 4"
+  black rect 4 4 1 1
+  paint "Hair 5"
+  black rect 5 4 1 1
+  paint "Hair 6"
+  black rect 6 4 1 1
+  paint Balloon lettering
+  white rect 2 0 4 1
+  invert Boom lettering
+  area rect 0 0 1 1
+  paint Line
+  black rect 7 0 1 1
+  invert Flash
+  area rect 3 0 1 1
+  """
+
+test "the report names every merged layer, and says why each inversion stays apart" with scenarios {
+  expect_reduced(
+    face,
+    "",
+    """
+      Before: 11 layers, 5,807 bytes
+      After:  5 layers, 2,681 bytes
+
+      From the top down:
+      "Flash" (artwork, inverts)
+        apart from "Line": "Flash" inverts lettering at (3, 0), and no paint there suits it both shown and hidden
+      "Line" (artwork)
+        apart from "Boom": lettering is never merged with artwork
+      "Boom" (lettering, inverts)
+        apart from "Balloon": "Boom" inverts artwork at (0, 0), which would be copied into the lettering
+      "Balloon" (lettering)
+        apart from "Face": lettering is never merged with artwork
+      "Face" (artwork)
+        merged with "Hair 1", "Hair 2", "Hair 3", "Hair 4", "Hair 5", "Hair 6"
+
+      """,
+  )
+}
+
+test "render saves nothing if its output's folder is missing, or its input isn't a page"
+    with scenarios {
+  scenarios.run(main, autostart: false, files: [("face.sketch", face.bytes)], () => {
+    expect run_command("pack face.sketch face.mlp") == CommandResult {}
+    expect run_command("reduce face.mlp light.mlp").exit_code == 0
+    before = folder_state()
+    expect run_command("render light.mlp missing/bare.png --show artwork")
+      == refusal(3, "\"missing/bare.png\": no such file or folder")
+    expect run_command("render face.sketch light.mlp")
+      == refusal(1, "face.sketch: this isn't an .mlp page")
+    expect folder_state() == before
+  })
+}
+
+const words_at_edge = """
+  page 16 8
+  paint Sky
+  black rect 0 0 16 8
+  group Panel
+  mask rect 0 0 4 8
+  paint Balloon lettering
+  white rect 0 1 6 3
+  paint Rim lettering
+  black rect 0 4 6 1
+  paint Words lettering
+  black rect 2 2 3 1
+  end
+  """
+
+test "a group stays if its mask hides part of the kept words, and its other layers merge"
+    with scenarios {
+  expect_reduced(
+    words_at_edge,
+    "--keep Words",
+    """
+      Before: 5 layers, 2,642 bytes
+      After:  4 layers, 2,635 bytes
+
+      From the top down:
+      "Panel" (group)
+        apart from "Sky": "Panel" stays a group
+        stays a group: "Words" is kept, and the group's mask hides it at (4, 2)
+          "Words" (lettering)
+            apart from "Balloon": "Words" is kept
+          "Balloon" (lettering)
+            merged with "Rim"
+      "Sky" (artwork)
+
+      """,
+  )
+}
+
+const heavy_panel = """
+  page 256 256
+  group Panel
+  mask rect 10 10 236 236
+  tone Fine black x....../.......
+  area rect 0 0 256 256
+  tone Coarse black xx.../.....
+  area rect 0 0 256 256
+  paint Word lettering
+  black rect 20 20 1 1
+  invert Boom lettering
+  area rect 32 31 1 1
+  end
+  """
+
+test "a group and two tones stay as they are if the file would be heavier" with scenarios {
+  expect_reduced(
+    heavy_panel,
+    "",
+    """
+      Before: 5 layers, 5,304 bytes
+      After:  5 layers, 5,304 bytes
+
+      From the top down:
+      "Panel" (group)
+        stays a group: ungrouping it would add 4,050 bytes, and make the file heavier than it was
+          "Boom" (lettering, inverts)
+            apart from "Word": "Boom" inverts what's beneath their group at (32, 31)
+          "Word" (lettering)
+            apart from "Coarse": lettering is never merged with artwork
+          "Coarse" (artwork, tone)
+            apart from "Fine": merging them would add 2,035 bytes, and make the file heavier than it was
+          "Fine" (artwork, tone)
+
+      """,
+  )
+}
