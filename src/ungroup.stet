@@ -3,7 +3,7 @@ part proofs/ungroup
 
 import ./bitmap { Bitmap, Point }
 import ./frame { Frame }
-import ./kept { Kept }
+import ./kept { nothing_is_kept }
 import ./meaning {
   layer_count, stack_count, Effect, is_inside, is_shown, layer_effect, has_inversion,
   layer_has_inversion, layer_roster, layer_trace, marks_effect, roster, stack_effect, stack_trace,
@@ -36,13 +36,13 @@ pub fn ungroup(frame: Frame, group: Layer) -> List<Layer> fails Confines | Hides
   claim if succeeds { frame.kept.are_intact(result, [group]) }
 
   // A group only stays for an inversion if it's isolated, and one would get out at the point and in
-  // the view that are named, and the role has no idle inversion there to cut away.
+  // the view that are named, and inversions are kept or the role has no idle one there to cut away.
   claim if fails Confines { role, point } {
     group.content is :group(:isolated, inner)
       and is_inside(frame.window, point)
       and is_inside(group.mask, point)
       and stack_effect(inner, view_of(role), point) == :invert
-      and not has_idle(frame.kept, inner, role, point)
+      and (frame.kept.includes_inversions() or not has_idle(inner, role, point))
   }
 
   // It only stays for its mask if that hides the named point of a kept layer, and no other does.
@@ -54,9 +54,15 @@ pub fn ungroup(frame: Frame, group: Layer) -> List<Layer> fails Confines | Hides
   if blend == :pass_through { return cut_all(frame, layers, group.mask) }
 
   window = frame.inside(blend, group.mask).window
-  prove every p: Point { views_agree(layers, p) } by { stack_views_agree(layers, p) }
-  artwork_sealed = sealed(frame.kept, layers, :artwork, window)
-  cut_all(frame, sealed(frame.kept, artwork_sealed, :lettering, window), group.mask)
+  if frame.kept.includes_inversions() {
+    refuse_leaks(layers, window)
+    return cut_all(frame, layers, group.mask)
+  }
+
+  trimmed = seal(layers, window)
+  proof nothing_is_kept(frame.kept, layers)
+  proof nothing_is_kept(frame.kept, trimmed)
+  cut_all(frame, trimmed, group.mask)
 }
 
 spec fn is_hidden(part: HidesKept, frame: Frame, layers: [Layer], mask: Bitmap?) -> Bool {
@@ -65,58 +71,107 @@ spec fn is_hidden(part: HidesKept, frame: Frame, layers: [Layer], mask: Bitmap?)
   }
 }
 
-// Keeps one role's inversions from getting out of an isolated group's layers. Where they get out
-// depends only on that role's layers, so what's cut never has the other role's outline.
-fn sealed(kept: Kept, layers: [Layer], role: Role, window: Bitmap?) -> List<Layer> fails Confines {
-  claim if succeeds { stack_count(result) == stack_count(layers) }
+// Says that no inversion gets out of these layers in any view, so they need no isolated group.
+spec fn is_sealed(layers: [Layer], window: Bitmap?) -> Bool {
+  every view: View {
+    every p: Point {
+      not (is_inside(window, p) and stack_effect(layers, view, p) == :invert)
+    }
+  }
+}
+
+// Says that an inversion gets out at the point and in the view that are named.
+spec fn is_leak(leak: Confines, layers: [Layer], window: Bitmap?) -> Bool {
+  is_inside(window, leak.point) and gets_out(layers, leak.role, leak.point)
+}
+
+// Fails if any inversion would get out. This is for layers whose inversions can't be cut.
+fn refuse_leaks(layers: [Layer], window: Bitmap?) fails Confines {
+  claim if succeeds { is_sealed(layers, window) }
+  claim if fails Confines(leak) { is_leak(leak, layers, window) }
+
+  prove every p: Point { views_agree(layers, p) } by { stack_views_agree(layers, p) }
+  refuse_any(leaks(layers, :artwork, window), :artwork)
+  refuse_any(leaks(layers, :lettering, window), :lettering)
+}
+
+// Cuts the inversions that would get out, and fails if one can't be cut away.
+fn seal(layers: [Layer], window: Bitmap?) -> List<Layer> fails Confines {
   claim if succeeds {
-    kept.are_intact(result, layers) and adds_no_kept(kept, result, layers)
+    every view: View {
+      every p: Point {
+        if is_inside(window, p) {
+          stack_effect(result, view, p) == stack_effect(layers, view, p).isolated()
+        }
+      }
+    }
   }
 
+  claim if succeeds { stack_count(result) == stack_count(layers) }
+  claim if succeeds {
+    roster(result) == roster(layers) and adds_no_inversion(result, layers)
+  }
+
+  claim if fails Confines(leak) {
+    is_leak(leak, layers, window) and not has_idle(layers, leak.role, leak.point)
+  }
+
+  prove every p: Point { views_agree(layers, p) } by { stack_views_agree(layers, p) }
+  seal_role(seal_role(layers, :artwork, window), :lettering, window)
+}
+
+// Keeps one role's inversions from getting out of an isolated group's layers. Where they get out
+// depends only on that role's layers, so what's cut never has the other role's outline.
+fn seal_role(layers: [Layer], role: Role, window: Bitmap?) -> List<Layer> fails Confines {
+  claim if succeeds { stack_count(result) == stack_count(layers) }
   claim if succeeds {
     roster(result) == roster(layers) and adds_no_inversion(result, layers)
   }
 
   claim if succeeds {
     every p: Point {
-      is_trimmed(kept, result, layers, role, is_inside(window, p) and gets_out(layers, role, p), p)
+      is_trimmed(result, layers, role, is_inside(window, p) and gets_out(layers, role, p), p)
     }
   }
 
   claim if fails Confines(leak) {
-    leak.role == role
-      and is_inside(window, leak.point)
-      and gets_out(layers, role, leak.point)
-      and not has_idle(kept, layers, role, leak.point)
+    leak.role == role and is_leak(leak, layers, window) and not has_idle(layers, role, leak.point)
   }
 
-  var escaping = sheet.of_stack(layers, view_of(role), window).inversions()
-  (trimmed, cut_away) = trim_stack(kept, layers, role, escaping)
+  var escaping = leaks(layers, role, window)
+  (trimmed, cut_away) = trim_stack(layers, role, escaping)
   escaping.remove(cut_away)
-  if escaping.sample() is some(point) { fail Confines { role, point } }
+  refuse_any(escaping, role)
   trimmed
+}
+
+// Returns the pixels of the window where an inversion gets out, with just one role shown.
+fn leaks(layers: [Layer], role: Role, window: Bitmap?) -> Bitmap {
+  sheet.of_stack(layers, view_of(role), window).inversions()
+}
+
+fn refuse_any(escaping: Bitmap, role: Role) fails Confines {
+  if escaping.sample() is some(point) { fail Confines { role, point } }
 }
 
 spec fn gets_out(layers: [Layer], role: Role, p: Point) -> Bool {
   stack_effect(layers, view_of(role), p) == :invert
 }
 
-// In an isolated group, an inversion is idle where no layer beneath it is opaque. A kept one
-// doesn't count, since it can't be cut.
-spec fn has_idle(kept: Kept, layers: [Layer], role: Role, p: Point) -> Bool {
+// In an isolated group, an inversion is idle where no layer beneath it is opaque.
+spec fn has_idle(layers: [Layer], role: Role, p: Point) -> Bool {
   if layers.size == 0 { return false }
   top = layers.size - 1
-  has_idle(kept, layers[..top], role, p)
+  has_idle(layers[..top], role, p)
     or (not stack_effect(layers[..top], :everything, p).is_opaque()
-      and layer_has_idle(kept, layers[top], role, p))
+      and layer_has_idle(layers[top], role, p))
 }
 
-spec fn layer_has_idle(kept: Kept, layer: Layer, role: Role, p: Point) -> Bool {
+spec fn layer_has_idle(layer: Layer, role: Role, p: Point) -> Bool {
   if not is_inside(layer.mask, p) { return false }
   match layer.content {
-    :drawing(own, marks) =>
-      own == role and marks_effect(marks, p) == :invert and not kept.has(layer)
-    :group(blend, inner) => blend == :pass_through and has_idle(kept, inner, role, p)
+    :drawing(own, marks) => own == role and marks_effect(marks, p) == :invert
+    :group(blend, inner) => blend == :pass_through and has_idle(inner, role, p)
   }
 }
 
@@ -125,53 +180,42 @@ spec fn after_trim(effect: Effect, role: Role, is_cut: Bool, view: View) -> Effe
   if is_cut and is_shown(role, view) { Effect.invert.then(effect) } else { effect }
 }
 
-spec fn is_trimmed(
-  kept: Kept,
-  after: [Layer],
-  before: [Layer],
-  role: Role,
-  is_cut: Bool,
-  p: Point,
-) -> Bool {
+spec fn is_trimmed(after: [Layer], before: [Layer], role: Role, is_cut: Bool, p: Point) -> Bool {
   has_effect = every view: View {
     stack_effect(after, view, p) == after_trim(stack_effect(before, view, p), role, is_cut, view)
   }
 
   has_effect and every other: Role {
-    other == role or has_idle(kept, after, other, p) == has_idle(kept, before, other, p)
+    other == role or has_idle(after, other, p) == has_idle(before, other, p)
   }
 }
 
-// Cuts each pixel of an area from the role's lowest inversion there that isn't kept, if that's
-// idle. Returns the layers, and the pixels that were cut.
-fn trim_stack(kept: Kept, layers: [Layer], role: Role, area: Bitmap) -> (List<Layer>, Bitmap) {
+// Cuts each pixel of an area from the role's lowest inversion there, if that's idle. Returns the
+// layers, and the pixels that were cut.
+fn trim_stack(layers: [Layer], role: Role, area: Bitmap) -> (List<Layer>, Bitmap) {
   claim stack_count(result.0) == stack_count(layers)
-  claim kept.are_intact(result.0, layers) and adds_no_kept(kept, result.0, layers)
   claim roster(result.0) == roster(layers) and adds_no_inversion(result.0, layers)
   claim every p: Point {
-    result.1.has(p) == (area.has(p) and has_idle(kept, layers, role, p))
+    result.1.has(p) == (area.has(p) and has_idle(layers, role, p))
   }
 
-  claim every p: Point { is_trimmed(kept, result.0, layers, role, result.1.has(p), p) }
+  claim every p: Point { is_trimmed(result.0, layers, role, result.1.has(p), p) }
 
   var trimmed = List<Layer>(), cut_away = Bitmap(), bare = copy area
   for at, layer in layers {
     invariant roster(trimmed) == roster(layers[..at]) and adds_no_inversion(trimmed, layers[..at])
-    invariant kept.are_intact(trimmed, layers[..at]) and adds_no_kept(kept, trimmed, layers[..at])
     invariant every p: Point {
-      cut_away.has(p) == (area.has(p) and has_idle(kept, layers[..at], role, p))
+      cut_away.has(p) == (area.has(p) and has_idle(layers[..at], role, p))
         and bare.has(p)
           == (area.has(p)
             and not cut_away.has(p)
             and not stack_effect(layers[..at], :everything, p).is_opaque())
     }
 
-    invariant every p: Point {
-      is_trimmed(kept, trimmed, layers[..at], role, cut_away.has(p), p)
-    }
+    invariant every p: Point { is_trimmed(trimmed, layers[..at], role, cut_away.has(p), p) }
 
     prove every p: Point { views_agree(layers[..at], p) } by { stack_views_agree(layers[..at], p) }
-    (piece, gone) = trim_layer(kept, layer, role, bare)
+    (piece, gone) = trim_layer(layer, role, bare)
     trimmed.push(piece)
     cut_away.add(gone)
     bare.remove(gone)
@@ -181,19 +225,16 @@ fn trim_stack(kept: Kept, layers: [Layer], role: Role, area: Bitmap) -> (List<La
   (trimmed, cut_away)
 }
 
-fn trim_layer(kept: Kept, layer: Layer, role: Role, area: Bitmap) -> (Layer, Bitmap) {
+fn trim_layer(layer: Layer, role: Role, area: Bitmap) -> (Layer, Bitmap) {
   claim layer_roster(result.0) == layer_roster(layer)
     and layer_count(result.0) == layer_count(layer)
-  claim kept.are_intact([result.0], [layer])
-  claim if kept.has(result.0) { identical(result.0, layer) }
   claim every p: Point {
-    result.1.has(p) == (area.has(p) and layer_has_idle(kept, layer, role, p))
+    result.1.has(p) == (area.has(p) and layer_has_idle(layer, role, p))
   }
 
   claim every other: Role {
     every p: Point {
-      other == role
-        or layer_has_idle(kept, result.0, other, p) == layer_has_idle(kept, layer, other, p)
+      other == role or layer_has_idle(result.0, other, p) == layer_has_idle(layer, other, p)
     }
   }
 
@@ -206,12 +247,12 @@ fn trim_layer(kept: Kept, layer: Layer, role: Role, area: Bitmap) -> (Layer, Bit
   }
 
   match layer.content {
-    :drawing(own, :invert(inverted)) if own == role and not kept.has(layer) => {
+    :drawing(own, :invert(inverted)) if own == role => {
       gone = clipped(inverted.intersection(area), layer.mask)
       (Layer { ..layer, content: :drawing(role, :invert(inverted.mismatch(gone))) }, gone)
     }
     :group(:pass_through, inner) => {
-      (trimmed, gone) = trim_stack(kept, inner, role, clipped(area, layer.mask))
+      (trimmed, gone) = trim_stack(inner, role, clipped(area, layer.mask))
       (Layer { ..layer, content: :group(:pass_through, trimmed) }, gone)
     }
     else => (layer, Bitmap())
@@ -223,12 +264,6 @@ spec fn adds_no_inversion(after: [Layer], before: [Layer]) -> Bool {
     every p: Point {
       has_inversion(before, view, p) or not has_inversion(after, view, p)
     }
-  }
-}
-
-spec fn adds_no_kept(kept: Kept, after: [Layer], before: [Layer]) -> Bool {
-  after.size == before.size and every at, layer in after {
-    if kept.has(layer) { identical(layer, before[at]) }
   }
 }
 

@@ -1,3 +1,4 @@
+import ./kept { Kept }
 import ./page { Blend }
 import ./sample_pages {
   Pixel, busy_points, composed, random_kept, random_page, slow_is_kept, slow_touches, strip_page,
