@@ -1,12 +1,13 @@
 // Lists the layers that are left, and what prevented each remaining merge.
 import printf
 import ./budget { Budget, Heavier }
+import ./cut { HidesKept }
 import ./frame { Frame }
 import ./merge { Obstacle }
 import ./overlap { first_overlap, lowest_in_reach }
 import ./page { Content, Layer, Role }
 import ./reduce { Reduction }
-import ./ungroup { Confines, HidesKept }
+import ./seal { Confines }
 
 pub data Totals { layers: Int, bytes: Int }
 

@@ -1,5 +1,5 @@
 // How a pixel with everything shown follows from the two roles' own views of it.
-part of ungroup
+part of seal
 
 spec fn is_blend_of(everything: Effect, artwork: Effect, lettering: Effect) -> Bool {
   if artwork.is_opaque() or lettering.is_opaque() {
