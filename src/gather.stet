@@ -83,7 +83,7 @@ pub fn gather_within(budget: Budget, page: Page, kept: Kept = Kept {}) -> Reduct
     count = count_layers(done.page.layers)
     done = reduce_within(done.budget, done.page, kept)
     done.page.layers = gather_stack(edit done.budget, paper, done.page.layers)
-    if count_layers(done.page.layers) == count { return done }
+    if count_layers(done.page.layers) == count { return Reduction { ..done, is_gathered: true } }
   }
 }
 

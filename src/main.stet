@@ -110,7 +110,7 @@ fn reduce_file(paths: CommandFiles, options: Reduce) {
 
   before = Totals { layers: count_layers(original.layers), bytes: bytes.size }
   after = Totals { layers: count_layers(reduction.page.layers), bytes: lighter.size }
-  explanation = report(before, after, reduction, options.gathers)
+  explanation = report(before, after, reduction)
   paths.save(lighter)
   io.with_stdout(add => add(explanation)) catch e {
     fail Failure.write_failed("the page was saved, but its report is incomplete: {e}")

@@ -200,7 +200,7 @@ fn judged_report(
   }
 
   totals = Totals { layers: 0, bytes: 0 }
-  text = report(totals, totals, reduction, is_gathered)
+  text = report(totals, totals, reduction)
   spare_bytes = file_size(sample.layers) - file_size(reduction.page.layers)
   around = Surroundings { base: :paper, masks: [], spare_bytes, is_gathered, kept }
   expect_stack(reasons_in(text), reduction.page.layers, around)

@@ -10,7 +10,8 @@ import ./meaning {
 import ./page { Layer, Page, View, count_layers }
 import ./page_file { layer_weight, weight }
 
-pub data Reduction { page: Page, budget: Budget, kept: Kept }
+// A reduced page, with all that its report needs in order to try each step again.
+pub data Reduction { page: Page, budget: Budget, kept: Kept, is_gathered: Bool = false }
 
 // `max_bytes` is the size of the file that the page came from. Another program may have written
 // that less tightly than this one would, and the difference can pay for merges.

@@ -14,16 +14,11 @@ pub data Totals { layers: Int, bytes: Int }
 // Gathering can put thousands of layers into one, so its report only counts the rest.
 const max_gathered_names = 5
 
-pub fn report(
-  before: Totals,
-  after: Totals,
-  reduction: Reduction,
-  is_gathered: Bool = false,
-) -> Text {
+pub fn report(before: Totals, after: Totals, reduction: Reduction) -> Text {
   var out = "Before: {describe_totals(before)}\nAfter:  {describe_totals(after)}\n"
   if not reduction.page.layers.is_empty() { out.add("\nFrom the top down:\n") }
   paper = Frame { base: :paper, kept: reduction.kept }
-  add_stack(edit out, reduction.budget, paper, reduction.page.layers, "", is_gathered)
+  add_stack(edit out, reduction, paper, reduction.page.layers, "")
   out
 }
 
@@ -31,14 +26,8 @@ fn describe_totals(totals: Totals) -> Text {
   "{totals.layers.with_noun("layer")}, {totals.bytes.with_noun("byte")}"
 }
 
-fn add_stack(
-  edit out: Text,
-  budget: Budget,
-  frame: Frame,
-  layers: [Layer],
-  indent: Str,
-  is_gathered: Bool,
-) {
+fn add_stack(edit out: Text, reduction: Reduction, frame: Frame, layers: [Layer], indent: Str) {
+  Reduction { budget, is_gathered, .. } = reduction
   for at in reverse 0..layers.size {
     layer = layers[at]
     out.add("{indent}{quoted(layer.name)} ({describe_content(layer.content)})\n")
@@ -57,14 +46,7 @@ fn add_stack(
 
     if layer.content is :group(blend, inner) {
       out.add("{indent}  stays a group: {why_grouped(budget, frame, layer)}\n")
-      add_stack(
-        edit out,
-        budget,
-        frame.inside(blend, layer.mask),
-        inner,
-        indent + "    ",
-        is_gathered,
-      )
+      add_stack(edit out, reduction, frame.inside(blend, layer.mask), inner, indent + "    ")
     }
   }
 }

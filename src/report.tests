@@ -94,7 +94,7 @@ test "every remaining pair has a reason" (seed: u32, limit: Limit) {
 
 fn gathered_report(sample: Page) -> Text {
   totals = Totals { layers: 0, bytes: 0 }
-  report(totals, totals, gather_within(Limit.unlimited.budget, sample), is_gathered: true)
+  report(totals, totals, gather_within(Limit.unlimited.budget, sample))
 }
 
 test "a gathered layer is told the nearest of its role in reach, and then what's in its way" {

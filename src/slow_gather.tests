@@ -54,7 +54,8 @@ fn can_merge(budget: Budget, frame: Frame, stack: [Layer], layer: Layer) -> Bool
 fn slow_gather(budget: Budget, sample: Page, kept: Kept) -> Reduction {
   var done = reduce_within(budget, sample, kept)
   slow_round(edit done.budget, Frame { base: :paper, kept }, [], edit done.page.layers)
-  if done.page == sample { done } else { slow_gather(done.budget, done.page, kept) }
+  if done.page != sample { return slow_gather(done.budget, done.page, kept) }
+  Reduction { ..done, is_gathered: true }
 }
 
 // Tones of a few kinds in whole tiles, so that some join, and those that don't are heavy together.
