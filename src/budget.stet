@@ -32,11 +32,17 @@ pub fn Budget.merge(
     self == old self
   }
 
+  claim if succeeds {
+    frame.can_replace(beneath + [result], beneath + [lower] + [upper])
+  }
+
   claim if fails {
     @spare_bytes is not none or has_obstacle(frame, beneath, lower, upper)
   }
 
   merged = merge(frame, beneath, lower, upper)
+  prove frame.kept.are_intact(beneath + [merged], beneath + [lower] + [upper])
+  prove frame.matches(beneath + [merged], beneath + [lower] + [upper])
   if edit @spare_bytes is some(spare) {
     spend(edit spare, size_of(merged) - size_of(lower) - size_of(upper))
   }

@@ -2,8 +2,8 @@
 // its layers mustn't change.
 import ./bitmap { Bitmap, Point }
 import ./kept { Kept }
-import ./meaning { Trace, is_inside, seen_on }
-import ./page { Base, Blend, base_of }
+import ./meaning { Trace, is_inside, seen_on, stack_count, stack_trace }
+import ./page { Base, Blend, Layer, View, base_of }
 import ./sheet { clipped }
 
 pub data Frame {
@@ -12,9 +12,34 @@ pub data Frame {
   kept: Kept = Kept {},
 }
 
+// What reducing and gathering promise of any stack that they rework: it looks the same, its kept
+// layers are as they were, and it has no more layers than it had.
+pub spec fn Frame.can_replace(self, after: [Layer], before: [Layer]) -> Bool {
+  @matches(after, before)
+    and @kept.are_intact(after, before)
+    and stack_count(after) <= stack_count(before)
+}
+
+pub proof fn replacements_add_up(frame: Frame, last: [Layer], middle: [Layer], first: [Layer]) {
+  about frame.can_replace(last, middle), frame.can_replace(middle, first)
+
+  require frame.can_replace(last, middle) and frame.can_replace(middle, first)
+
+  claim frame.can_replace(last, first)
+}
+
+// Says that some new layers look like the old ones, at every pixel and in every view.
+pub spec fn Frame.matches(self, after: [Layer], before: [Layer]) -> Bool {
+  every view: View {
+    every p: Point {
+      @matches_at(p, stack_trace(after, view, p), stack_trace(before, view, p))
+    }
+  }
+}
+
 // Says whether a pixel of some new layers can stand for the old ones'. White isn't clear, even on
 // paper, which only becomes paint where an inversion was.
-pub spec fn Frame.keeps(self, p: Point, after: Trace, before: Trace) -> Bool {
+pub spec fn Frame.matches_at(self, p: Point, after: Trace, before: Trace) -> Bool {
   if not is_inside(@window, p) { return true }
   if after.has_inversion and not before.has_inversion { return false }
   if @base != :paper {

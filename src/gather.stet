@@ -54,30 +54,15 @@ pub fn gather(page: Page, max_bytes: Size, kept: Kept = Kept {}) -> Reduction {
 pub fn gather_within(budget: Budget, page: Page, kept: Kept = Kept {}) -> Reduction {
   claim result.budget.has_paid(budget, weight(result.page.layers) - weight(page.layers))
   claim is_permutation(roster(result.page.layers), roster(page.layers))
-  claim stack_count(result.page.layers) <= stack_count(page.layers)
-  claim kept.are_intact(result.page.layers, page.layers)
+  claim Frame { base: :paper, kept }.can_replace(result.page.layers, page.layers)
   claim result.page.width == page.width and result.page.height == page.height
-  claim every view: View {
-    every p: Point {
-      Frame { base: :paper }.keeps(
-        p,
-        stack_trace(result.page.layers, view, p),
-        stack_trace(page.layers, view, p),
-      )
-    }
-  }
 
   paper = Frame { base: :paper, kept }
   var done = Reduction { page, budget, kept }
   loop {
     invariant done.budget.has_paid(budget, weight(done.page.layers) - weight(page.layers))
-    invariant stack_count(done.page.layers) <= stack_count(page.layers)
     invariant is_permutation(roster(done.page.layers), roster(page.layers))
-    invariant every view: View {
-      every p: Point {
-        paper.keeps(p, stack_trace(done.page.layers, view, p), stack_trace(page.layers, view, p))
-      }
-    }
+    invariant paper.can_replace(done.page.layers, page.layers)
 
     // Every step takes a layer away, so a round that leaves as many has changed nothing.
     count = count_layers(done.page.layers)
@@ -90,25 +75,13 @@ pub fn gather_within(budget: Budget, page: Page, kept: Kept = Kept {}) -> Reduct
 fn gather_stack(edit budget: Budget, frame: Frame, layers: [Layer]) -> List<Layer> {
   claim budget.has_paid(old budget, weight(result) - weight(layers))
   claim is_permutation(roster(result), roster(layers))
-  claim stack_count(result) <= stack_count(layers)
-  claim frame.kept.are_intact(result, layers)
-  claim every view: View {
-    every p: Point {
-      frame.keeps(p, stack_trace(result, view, p), stack_trace(layers, view, p))
-    }
-  }
+  claim frame.can_replace(result, layers)
 
   var stack = List<Layer>(), estimates = Estimates()
   for at, layer in layers {
     invariant budget.has_paid(old budget, weight(stack) - weight(layers[..at]))
-    invariant stack_count(stack) <= stack_count(layers[..at])
-    invariant frame.kept.are_intact(stack, layers[..at])
     invariant is_permutation(roster(stack), roster(layers[..at]))
-    invariant every view: View {
-      every p: Point {
-        frame.keeps(p, stack_trace(stack, view, p), stack_trace(layers[..at], view, p))
-      }
-    }
+    invariant frame.can_replace(stack, layers[..at])
 
     if layer.content is :group(_, _) {
       stack.push(gather_inside(edit budget, frame, layer))
@@ -171,17 +144,7 @@ fn gather_down(
 
   claim budget.has_paid(old budget, weight(stack) - weight(old stack) - layer_weight(layer))
   claim is_permutation(roster(stack), roster(old stack) + layer_roster(layer))
-  claim stack_count(stack) <= stack_count(old stack) + layer_count(layer)
-  claim frame.kept.are_intact(stack, (old stack) + [layer])
-  claim every view: View {
-    every p: Point {
-      frame.keeps(
-        p,
-        stack_trace(stack, view, p),
-        stack_trace(old stack, view, p).then(layer_trace(layer, view, p)),
-      )
-    }
-  }
+  claim frame.can_replace(stack, (old stack) + [layer])
 
   lowest = lowest_in_reach(first_overlap(frame.window, stack, layer))
   prove every at in 0..lowest { not can_pass(frame.window, stack[at + 1..], layer) }
@@ -200,18 +163,7 @@ fn gather_down(
 
     prove can_pass(frame.window, stack[at + 1..], layer)
     proof names_are_kept(stack, at, merged, layer)
-    proof kept_are_left(frame.kept, stack, at, merged, layer)
-    prove every view: View {
-      every p: Point {
-        frame.keeps(
-          p,
-          stack_trace(stack.with_item_at(at, merged), view, p),
-          stack_trace(stack, view, p).then(layer_trace(layer, view, p)),
-        )
-      }
-    } by {
-      passing_keeps(frame, stack, at, merged, layer, view, p)
-    }
+    proof passing_can_replace(frame, stack, at, merged, layer)
 
     stack[at] = merged
     estimates.forget(at)

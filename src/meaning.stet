@@ -144,6 +144,19 @@ pub spec fn stack_trace(layers: [Layer], view: View, p: Point) -> Trace {
   Trace { effect: stack_effect(layers, view, p), has_inversion: has_inversion(layers, view, p) }
 }
 
+// Splitting a stack in two doesn't change how it looks.
+pub proof fn traces_join(lower: [Layer], upper: [Layer], view: View, p: Point) {
+  about stack_trace(lower + upper, view, p)
+  claim stack_trace(lower + upper, view, p)
+    == stack_trace(lower, view, p).then(stack_trace(upper, view, p))
+
+  if upper.size > 0 {
+    top = upper.size - 1
+    traces_join(lower, upper[..top], view, p)
+    prove identical((lower + upper)[..lower.size + top], lower + upper[..top])
+  }
+}
+
 pub spec fn layer_trace(layer: Layer, view: View, p: Point) -> Trace {
   Trace { effect: layer_effect(layer, view, p), has_inversion: layer_has_inversion(layer, view, p) }
 }

@@ -35,7 +35,7 @@ pub fn merge(frame: Frame, beneath: [Layer], lower: Layer, upper: Layer) -> Laye
   claim if succeeds {
     every view: View {
       every p: Point {
-        frame.keeps(
+        frame.matches_at(
           p,
           stack_trace(beneath, view, p).then(layer_trace(result, view, p)),
           stack_trace(beneath, view, p)
@@ -145,7 +145,7 @@ fn combined(frame: Frame, beneath: [Layer], role: Role, both: Sheet) -> Marks fa
     every view: View {
       every p: Point {
         if is_shown(role, view) {
-          frame.keeps(
+          frame.matches_at(
             p,
             stack_trace(beneath, view, p).then(trace_of(marks_effect(result, p))),
             stack_trace(beneath, view, p).then(trace_of(both.at(p))),

@@ -40,15 +40,9 @@ pub fn reduce(page: Page, max_bytes: Size, kept: Kept = Kept {}) -> Reduction {
   // Every drawing is still named, in its order, and in a layer of its own role.
   claim roster(result.page.layers) == roster(page.layers)
 
-  claim every view: View {
-    every p: Point {
-      Frame { base: :paper }.keeps(
-        p,
-        stack_trace(result.page.layers, view, p),
-        stack_trace(page.layers, view, p),
-      )
-    }
-  }
+  // No inversion reaches a pixel that had none, so paint never becomes one. And bare paper that was
+  // inverted either stays so, or becomes the paint that it showed.
+  claim Frame { base: :paper }.matches(result.page.layers, page.layers)
 
   claim result.page.width == page.width and result.page.height == page.height
   claim page_file.encode(result.page).size <= max_bytes
@@ -64,18 +58,8 @@ pub fn reduce(page: Page, max_bytes: Size, kept: Kept = Kept {}) -> Reduction {
 pub fn reduce_within(take budget: Budget, page: Page, kept: Kept = Kept {}) -> Reduction {
   claim result.budget.has_paid(old budget, weight(result.page.layers) - weight(page.layers))
   claim roster(result.page.layers) == roster(page.layers)
-  claim stack_count(result.page.layers) <= stack_count(page.layers)
-  claim kept.are_intact(result.page.layers, page.layers)
+  claim Frame { base: :paper, kept }.can_replace(result.page.layers, page.layers)
   claim result.page.width == page.width and result.page.height == page.height
-  claim every view: View {
-    every p: Point {
-      Frame { base: :paper }.keeps(
-        p,
-        stack_trace(result.page.layers, view, p),
-        stack_trace(page.layers, view, p),
-      )
-    }
-  }
 
   paper = Frame { base: :paper, kept }
   var layers = copy page.layers
@@ -92,24 +76,13 @@ pub fn reduce_within(take budget: Budget, page: Page, kept: Kept = Kept {}) -> R
 
 fn reduce_stack(edit budget: Budget, frame: Frame, layers: [Layer]) -> List<Layer> {
   claim budget.has_paid(old budget, weight(result) - weight(layers))
-  claim roster(result) == roster(layers) and stack_count(result) <= stack_count(layers)
-  claim frame.kept.are_intact(result, layers)
-  claim every view: View {
-    every p: Point {
-      frame.keeps(p, stack_trace(result, view, p), stack_trace(layers, view, p))
-    }
-  }
+  claim roster(result) == roster(layers)
+  claim frame.can_replace(result, layers)
 
   var stack = List<Layer>()
   for at, layer in layers {
-    invariant every view: View {
-      every p: Point {
-        frame.keeps(p, stack_trace(stack, view, p), stack_trace(layers[..at], view, p))
-      }
-    }
-
     invariant roster(stack) == roster(layers[..at])
-    invariant frame.kept.are_intact(stack, layers[..at])
+    invariant frame.can_replace(stack, layers[..at])
 
     place(edit budget, frame, edit stack, reduce_inside(edit budget, frame, layer))
   }
@@ -142,17 +115,7 @@ fn reduce_inside(edit budget: Budget, frame: Frame, layer: Layer) -> Layer {
 fn place(edit budget: Budget, frame: Frame, edit stack: List<Layer>, layer: Layer) {
   claim budget.has_paid(old budget, weight(stack) - weight(old stack) - layer_weight(layer))
   claim roster(stack) == roster(old stack) + layer_roster(layer)
-  claim stack_count(stack) <= stack_count(old stack) + layer_count(layer)
-  claim frame.kept.are_intact(stack, (old stack) + [layer])
-  claim every view: View {
-    every p: Point {
-      frame.keeps(
-        p,
-        stack_trace(stack, view, p),
-        stack_trace(old stack, view, p).then(layer_trace(layer, view, p)),
-      )
-    }
-  }
+  claim frame.can_replace(stack, (old stack) + [layer])
 
   if layer.content is not :group(_, _) { return merge_down(edit budget, frame, edit stack, layer) }
   freed = budget.ungroup(frame, layer) catch _ { return stack.push(layer) }
@@ -162,17 +125,7 @@ fn place(edit budget: Budget, frame: Frame, edit stack: List<Layer>, layer: Laye
       weight(stack) + weight(freed[at..]) - weight(old stack) - layer_weight(layer),
     )
     invariant roster(stack) == roster(old stack) + roster(freed[..at])
-    invariant frame.kept.are_intact(stack, (old stack) + freed[..at])
-    invariant stack_count(stack) <= stack_count(old stack) + stack_count(freed[..at])
-    invariant every view: View {
-      every p: Point {
-        frame.keeps(
-          p,
-          stack_trace(stack, view, p),
-          stack_trace(old stack, view, p).then(stack_trace(freed[..at], view, p)),
-        )
-      }
-    }
+    invariant frame.can_replace(stack, (old stack) + freed[..at])
 
     place(edit budget, frame, edit stack, inner)
   }
@@ -183,35 +136,14 @@ fn place(edit budget: Budget, frame: Frame, edit stack: List<Layer>, layer: Laye
 fn merge_down(edit budget: Budget, frame: Frame, edit stack: List<Layer>, layer: Layer) {
   claim budget.has_paid(old budget, weight(stack) - weight(old stack) - layer_weight(layer))
   claim roster(stack) == roster(old stack) + layer_roster(layer)
-  claim stack_count(stack) <= stack_count(old stack) + layer_count(layer)
-  claim frame.kept.are_intact(stack, (old stack) + [layer])
-  claim every view: View {
-    every p: Point {
-      frame.keeps(
-        p,
-        stack_trace(stack, view, p),
-        stack_trace(old stack, view, p).then(layer_trace(layer, view, p)),
-      )
-    }
-  }
+  claim frame.can_replace(stack, (old stack) + [layer])
 
   var top = copy layer
   while not stack.is_empty() {
-    invariant identical(
-      frame.kept.in_stack(stack) + frame.kept.in_layer(top),
-      frame.kept.in_stack(old stack) + frame.kept.in_layer(layer),
-    )
-    invariant every view: View {
-      every p: Point {
-        frame.keeps(
-          p,
-          stack_trace(stack, view, p).then(layer_trace(top, view, p)),
-          stack_trace(old stack, view, p).then(layer_trace(layer, view, p)),
-        )
-      }
-    }
+    invariant frame.can_replace(stack + [top], (old stack) + [layer])
 
     last = stack.size - 1
+    prove identical(stack[..last] + [stack[last]], stack[..])
     top = budget.merge(frame, stack[..last], stack[last], top) catch _ { break }
     stack.truncate(last)
   }

@@ -23,8 +23,30 @@ proof fn untouched_by_layer(layer: Layer, view: View, p: Point) {
   if layer.content is :group(_, inner) { untouched_by_stack(inner, view, p) }
 }
 
+proof fn passing_can_replace(frame: Frame, stack: [Layer], at: Int, merged: Layer, layer: Layer) {
+  require 0 <= at < stack.size
+  require can_pass(frame.window, stack[at + 1..], layer)
+  require frame.kept.in_layer(stack[at]).size == 0 and frame.kept.in_layer(layer).size == 0
+  require frame.kept.in_layer(merged).size == 0
+  require frame.can_replace(stack[..at] + [merged], stack[..at] + [stack[at]] + [layer])
+  claim frame.can_replace(stack.with_item_at(at, merged), stack + [layer])
+
+  kept_are_left(frame.kept, stack, at, merged, layer)
+  prove every view: View {
+    every p: Point {
+      frame.matches_at(
+        p,
+        stack_trace(stack.with_item_at(at, merged), view, p),
+        stack_trace(stack, view, p).then(layer_trace(layer, view, p)),
+      )
+    }
+  } by {
+    passing_matches_at(frame, stack, at, merged, layer, view, p)
+  }
+}
+
 // At each pixel, the layer or the one that it passes does nothing, so their order doesn't matter.
-proof fn passing_keeps(
+proof fn passing_matches_at(
   frame: Frame,
   stack: [Layer],
   at: Int,
@@ -35,14 +57,14 @@ proof fn passing_keeps(
 ) {
   require 0 <= at < stack.size
   require every k in at + 1..stack.size { not overlap_at(frame.window, stack[k], layer, p) }
-  require frame.keeps(
+  require frame.matches_at(
     p,
     stack_trace(stack[..at], view, p).then(layer_trace(merged, view, p)),
     stack_trace(stack[..at], view, p)
       .then(layer_trace(stack[at], view, p))
       .then(layer_trace(layer, view, p)),
   )
-  claim frame.keeps(
+  claim frame.matches_at(
     p,
     stack_trace(stack.with_item_at(at, merged), view, p),
     stack_trace(stack, view, p).then(layer_trace(layer, view, p)),
@@ -50,7 +72,7 @@ proof fn passing_keeps(
 
   top = stack.size - 1
   if at < top {
-    passing_keeps(frame, stack[..top], at, merged, layer, view, p)
+    passing_matches_at(frame, stack[..top], at, merged, layer, view, p)
     untouched_by_layer(stack[top], view, p)
     untouched_by_layer(layer, view, p)
     prove identical(stack.with_item_at(at, merged)[..top], stack[..top].with_item_at(at, merged))
