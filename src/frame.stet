@@ -2,7 +2,7 @@
 // its layers mustn't change.
 import ./bitmap { Bitmap, Point }
 import ./kept { Kept }
-import ./meaning { Trace, is_inside, seen_on, stack_count, stack_trace }
+import ./meaning { Trace, is_inside, layer_trace, seen_on, stack_count, stack_trace }
 import ./page { Base, Blend, Layer, View, base_of }
 import ./sheet { clipped }
 
@@ -59,4 +59,29 @@ pub fn Frame.inside(self, blend: Blend, mask: Bitmap?) -> Frame {
 
   window = if mask is some(area) { some(clipped(area, @window)) } else { @window }
   Frame { base: base_of(blend), window, kept: @kept }
+}
+
+// Returns a group that stands in this frame, with other layers in place of its own.
+pub fn Frame.refill(self, group: Layer, take layers: List<Layer>) -> Layer {
+  require group.content is :group(_, _)
+
+  // If they look the same inside the group, it does the same to whatever is beneath it.
+  claim if group.content is :group(blend, inner)
+      and @inside(blend, group.mask).matches(old layers, inner) {
+    every view: View {
+      every p: Point {
+        if is_inside(@window, p) {
+          layer_trace(result, view, p).is_as_good_as(layer_trace(group, view, p))
+        }
+      }
+    }
+  }
+
+  :group(blend, _) = group.content else panic("only a group has layers inside")
+  Layer {
+    name: group.name,
+    merged_names: group.merged_names,
+    mask: group.mask,
+    content: :group(blend, layers),
+  }
 }

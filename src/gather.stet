@@ -83,36 +83,15 @@ fn gather_stack(edit budget: Budget, frame: Frame, layers: [Layer]) -> List<Laye
     invariant is_permutation(roster(stack), roster(layers[..at]))
     invariant frame.can_replace(stack, layers[..at])
 
-    if layer.content is :group(_, _) {
-      stack.push(gather_inside(edit budget, frame, layer))
+    if layer.content is :group(blend, inner) {
+      gathered = gather_stack(edit budget, frame.inside(blend, layer.mask), inner)
+      stack.push(frame.refill(layer, gathered))
     } else {
       gather_down(edit budget, edit estimates, frame, edit stack, layer)
     }
   }
 
   stack
-}
-
-fn gather_inside(edit budget: Budget, frame: Frame, group: Layer) -> Layer {
-  claim budget.has_paid(old budget, layer_weight(result) - layer_weight(group))
-  claim is_permutation(layer_roster(result), layer_roster(group))
-  claim layer_count(result) <= layer_count(group)
-  claim frame.kept.are_intact([result], [group])
-  claim every view: View {
-    every p: Point {
-      if is_inside(frame.window, p) {
-        layer_trace(result, view, p).is_as_good_as(layer_trace(group, view, p))
-      }
-    }
-  }
-
-  :group(blend, layers) = group.content else panic("only a group has layers inside")
-  Layer {
-    name: group.name,
-    merged_names: group.merged_names,
-    mask: group.mask,
-    content: :group(blend, gather_stack(edit budget, frame.inside(blend, group.mask), layers)),
-  }
 }
 
 // Merges a layer into the lowest in its reach that will have it, or else puts it on the stack.

@@ -81,34 +81,21 @@ fn reduce_stack(edit budget: Budget, frame: Frame, layers: [Layer]) -> List<Laye
 
   var stack = List<Layer>()
   for at, layer in layers {
+    invariant budget.has_paid(old budget, weight(stack) - weight(layers[..at]))
     invariant roster(stack) == roster(layers[..at])
     invariant frame.can_replace(stack, layers[..at])
 
-    place(edit budget, frame, edit stack, reduce_inside(edit budget, frame, layer))
-  }
-
-  stack
-}
-
-fn reduce_inside(edit budget: Budget, frame: Frame, layer: Layer) -> Layer {
-  claim budget.has_paid(old budget, layer_weight(result) - layer_weight(layer))
-  claim layer_roster(result) == layer_roster(layer) and layer_count(result) <= layer_count(layer)
-  claim frame.kept.are_intact([result], [layer])
-  claim every view: View {
-    every p: Point {
-      if is_inside(frame.window, p) {
-        layer_trace(result, view, p).is_as_good_as(layer_trace(layer, view, p))
-      }
+    if layer.content is :group(blend, inner) {
+      group = frame.refill(layer, reduce_stack(edit budget, frame.inside(blend, layer.mask), inner))
+      prove frame.can_replace(stack + [group], layers[..at + 1])
+      place(edit budget, frame, edit stack, group)
+    } else {
+      prove frame.can_replace(stack + [layer], layers[..at + 1])
+      merge_down(edit budget, frame, edit stack, layer)
     }
   }
 
-  :group(blend, layers) = layer.content else return layer
-  Layer {
-    name: layer.name,
-    merged_names: layer.merged_names,
-    mask: layer.mask,
-    content: :group(blend, reduce_stack(edit budget, frame.inside(blend, layer.mask), layers)),
-  }
+  stack
 }
 
 // Puts a layer on the stack, or if it's a group that can go, each of its layers.
