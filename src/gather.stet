@@ -7,8 +7,8 @@ import ./estimate { Estimates }
 import ./frame { Frame }
 import ./kept { Kept }
 import ./meaning {
-  layer_count, stack_count, can_pass, has_inversion, is_black, is_inside, layer_roster, layer_trace,
-  overlap_at, roster, stack_effect, stack_trace, stack_touches, touches,
+  can_pass, has_same_paint, has_same_pixels, layer_roster, layer_trace, overlap_at, roster,
+  stack_count, stack_touches, stack_trace, touches,
 }
 import ./merge { has_obstacle }
 import ./overlap { first_overlap, lowest_in_reach }
@@ -20,18 +20,10 @@ import ./reduce { Reduction, reduce, reduce_within }
 // it only counts the bytes of each step if taking them all makes the file heavier than `max_bytes`.
 pub fn gather(page: Page, max_bytes: Size, kept: Kept = Kept {}) -> Reduction {
   // Every pixel stays the same: with all lettering shown, with it hidden, and with only it shown.
-  claim every view: View {
-    every p: Point { is_black(result.page, view, p) == is_black(page, view, p) }
-  }
+  claim has_same_pixels(result.page, page)
 
   // White and clear stay apart too, except on bare paper that an inversion reaches.
-  claim every view: View {
-    every p: Point {
-      if stack_effect(page.layers, view, p).is_opaque() or not has_inversion(page.layers, view, p) {
-        stack_effect(result.page.layers, view, p) == stack_effect(page.layers, view, p)
-      }
-    }
-  }
+  claim has_same_paint(result.page, page)
 
   // Every kept layer is just as it was drawn, and has merged with nothing.
   claim kept.are_intact(result.page.layers, page.layers)
@@ -141,7 +133,7 @@ fn gather_down(
     }
 
     prove can_pass(frame.window, stack[at + 1..], layer)
-    proof names_are_kept(stack, at, merged, layer)
+    proof no_name_is_lost(stack, at, merged, layer)
     proof passing_can_replace(frame, stack, at, merged, layer)
 
     stack[at] = merged

@@ -74,6 +74,25 @@ pub spec fn is_black(page: Page, view: View, p: Point) -> Bool {
   Effect.white.then(stack_effect(page.layers, view, p)) == :black
 }
 
+// Says that two pages are black at the same pixels, in every view.
+pub spec fn has_same_pixels(after: Page, before: Page) -> Bool {
+  every view: View {
+    every p: Point { is_black(after, view, p) == is_black(before, view, p) }
+  }
+}
+
+// Says that they also agree on white and clear, except on bare paper that an inversion reached.
+pub spec fn has_same_paint(after: Page, before: Page) -> Bool {
+  every view: View {
+    every p: Point {
+      effect = stack_effect(before.layers, view, p)
+      if effect.is_opaque() or not has_inversion(before.layers, view, p) {
+        stack_effect(after.layers, view, p) == effect
+      }
+    }
+  }
+}
+
 // What can be seen of a stack's effect, given what the stack stands on.
 pub spec fn seen_on(base: Base, effect: Effect) -> Effect {
   match base {

@@ -1,13 +1,9 @@
 // Makes every merge that it can in a page, from the bottom up.
-import ./bitmap { Point }
 import ./budget { Budget }
 import ./frame { Frame }
 import ./kept { Kept }
-import ./meaning {
-  layer_count, stack_count, has_inversion, is_black, is_inside, layer_roster, layer_trace, roster,
-  stack_effect, stack_trace,
-}
-import ./page { Layer, Page, View, count_layers }
+import ./meaning { has_same_paint, has_same_pixels, layer_roster, roster }
+import ./page { Layer, Page, count_layers }
 import ./page_file { layer_weight, weight }
 
 // A reduced page, with all that its report needs in order to try each step again.
@@ -20,19 +16,11 @@ pub data Reduction { page: Page, budget: Budget, kept: Kept, is_gathered: Bool =
 // step, and only counts the bytes of each if the file as a whole got heavier.
 pub fn reduce(page: Page, max_bytes: Size, kept: Kept = Kept {}) -> Reduction {
   // Every pixel stays the same: with all lettering shown, with it hidden, and with only it shown.
-  claim every view: View {
-    every p: Point { is_black(result.page, view, p) == is_black(page, view, p) }
-  }
+  claim has_same_pixels(result.page, page)
 
   // White and clear stay apart too, so a balloon keeps its fill and a word its outline, and neither
   // gains any. The exception is bare paper that an inversion reaches.
-  claim every view: View {
-    every p: Point {
-      if stack_effect(page.layers, view, p).is_opaque() or not has_inversion(page.layers, view, p) {
-        stack_effect(result.page.layers, view, p) == stack_effect(page.layers, view, p)
-      }
-    }
-  }
+  claim has_same_paint(result.page, page)
 
   // Every kept layer is just as it was drawn, and has merged with nothing.
   claim kept.are_intact(result.page.layers, page.layers)

@@ -1,4 +1,5 @@
 import ./bitmap { Point }
+import ./page { View }
 import ./sample_pages {
   Limit, Spread, broad_page, busy_points, composed, random_page, roles_by_name, slow_render,
   strip_page,

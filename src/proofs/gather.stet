@@ -81,7 +81,7 @@ proof fn passing_matches_at(
   }
 }
 
-proof fn names_are_kept(stack: [Layer], at: Int, merged: Layer, layer: Layer) {
+proof fn no_name_is_lost(stack: [Layer], at: Int, merged: Layer, layer: Layer) {
   require 0 <= at < stack.size
   require layer_roster(merged) == layer_roster(stack[at]) + layer_roster(layer)
   claim is_permutation(roster(stack.with_item_at(at, merged)), roster(stack) + layer_roster(layer))
