@@ -2,7 +2,8 @@
 // that it can reach, and drawing and writing the pixels of both every time is slow.
 import splitmix
 import ./bitmap { Bitmap, Spot }
-import ./budget { Budget }
+import ./budget { Budget, Heavier }
+import ./frame { Frame }
 import ./page { Layer }
 import ./page_file { least_size, size_of }
 import ./sheet
@@ -11,34 +12,63 @@ import ./tile { Rows }
 // What's known of a layer: the bytes that it takes, and a fingerprint of each tile that it paints.
 data Summary { size: Size, opaque: Map<Spot, u64>, black: Map<Spot, u64> }
 
-// Summaries of one stack's layers, by their places in it. They take time to make, so there are none
-// until a merge has turned out to be too heavy.
-pub type Estimates { known: Map<Size, Summary> = Map() }
+// A stack that's being gathered, with summaries of some of its layers, by their places in it. They
+// take time to make, so there are none until a merge has turned out to be too heavy. Only this
+// module can change the layers, so it can see that no summary outlives its layer.
+pub type Pile { pub readonly layers: List<Layer> = [], summaries: Map<Size, Summary> = Map() }
 
-pub fn Estimates.new() -> Estimates { Estimates {} }
+pub fn Pile.new() -> Pile { Pile {} }
 
-pub fn Estimates.learn(edit self, at: Size, layer: Layer) {
-  if not @known.has(at) { @known[at] = summary_of(layer) }
+// A layer that's on its way into a pile, with its summary once that has been needed.
+pub type Incoming { pub readonly layer: read Layer, summary: Summary? = none }
+
+pub fn Incoming.new(layer: Layer) -> Incoming { Incoming { layer } }
+
+pub fn Pile.push(edit self, take layer: Layer) { @layers.push(layer) }
+
+// Puts a layer on top, where its summary may be needed again.
+pub fn Pile.settle(edit self, take incoming: Incoming) {
+  if take incoming.summary is some(summary) { @summaries[@layers.size] = summary }
+  @layers.push(incoming.layer)
 }
 
-// Call this for a place whose layer has changed or gone.
-pub fn Estimates.forget(edit self, at: Size) { @known.swap_remove(at) }
-
-// Says that a layer which is about to go on top of the stack can't afford to merge into the one at
-// this place. If it says false, the merge still has to be tried.
-pub fn Estimates.rule_out(
+// Merges a layer into the one at this place. Returns false if there's an obstacle, or if that would
+// be too heavy.
+pub fn Pile.merge_into(
   edit self,
-  budget: Budget,
-  stack: [Layer],
+  edit budget: Budget,
+  frame: Frame,
   at: Size,
-  layer: Layer,
+  edit incoming: Incoming,
 ) -> Bool {
+  if @rules_out(budget, at, edit incoming) { return false }
+  merged = budget.merge(frame, @layers[..at], @layers[at], incoming.layer) catch e {
+    // One that's weighed from further up than its neighbor is likely to be weighed again.
+    if e is Heavier(_) and at < @layers.size - 1 and not @summaries.has(at) {
+      @summaries[at] = summary_of(@layers[at])
+    }
+
+    return false
+  }
+
+  @layers[at] = merged
+  @summaries.swap_remove(at)
+  true
+}
+
+// Says that a layer can't afford to merge into the one at this place. If it says false, the merge
+// still has to be tried.
+fn Pile.rules_out(self, budget: Budget, at: Size, edit incoming: Incoming) -> Bool {
   claim if result { budget.spare_bytes is not none }
+  claim identical(incoming.layer, old incoming.layer)
 
   spare = budget.spare_bytes else return false
-  if not @known.has(at) or not would_merge_as_pixels(stack[at], layer) { return false }
-  @learn(stack.size, layer)
-  least_growth(@known[at], @known[stack.size]) is some(extra_bytes) and extra_bytes > spare
+  lower = @summaries.get(at) else return false
+  if not would_merge_as_pixels(@layers[at], incoming.layer) { return false }
+  if incoming.summary is none { incoming.summary = summary_of(incoming.layer) }
+  incoming.summary is some(upper)
+    and least_growth(lower, upper) is some(extra_bytes)
+    and extra_bytes > spare
 }
 
 // Two areas of one tone stay a tone, and what an inversion becomes depends on other layers.

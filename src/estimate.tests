@@ -1,4 +1,3 @@
-import ./frame { Frame }
 import ./merge { merge }
 import ./sample_pages { Spread, all_layers }
 import ./sketch
@@ -8,9 +7,9 @@ fn growth(lower: Layer, upper: Layer) -> Int {
 }
 
 fn is_ruled_out(spare_bytes: Size?, lower: Layer, upper: Layer) -> Bool {
-  var estimates = Estimates()
-  estimates.learn(0, lower)
-  estimates.rule_out(Budget { spare_bytes }, [lower], 0, upper)
+  pile = Pile { layers: [lower], summaries: Map.of_pairs([(0, summary_of(lower))]) }
+  var incoming = Incoming(upper)
+  pile.rules_out(Budget { spare_bytes }, 0, edit incoming)
 }
 
 test "a merge that would just fit is never ruled out" (seed: u32, spread: Spread) {

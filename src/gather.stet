@@ -2,8 +2,8 @@
 part proofs/gather
 
 import ./bitmap { Point }
-import ./budget { Budget, Heavier }
-import ./estimate { Estimates }
+import ./budget { Budget }
+import ./estimate { Incoming, Pile }
 import ./frame { Frame }
 import ./kept { Kept }
 import ./meaning {
@@ -69,78 +69,72 @@ fn gather_stack(edit budget: Budget, frame: Frame, layers: [Layer]) -> List<Laye
   claim is_permutation(roster(result), roster(layers))
   claim frame.can_replace(result, layers)
 
-  var stack = List<Layer>(), estimates = Estimates()
+  var pile = Pile()
   for at, layer in layers {
-    invariant budget.has_paid(old budget, weight(stack) - weight(layers[..at]))
-    invariant is_permutation(roster(stack), roster(layers[..at]))
-    invariant frame.can_replace(stack, layers[..at])
+    invariant budget.has_paid(old budget, weight(pile.layers) - weight(layers[..at]))
+    invariant is_permutation(roster(pile.layers), roster(layers[..at]))
+    invariant frame.can_replace(pile.layers, layers[..at])
 
     if layer.content is :group(blend, inner) {
       gathered = gather_stack(edit budget, frame.inside(blend, layer.mask), inner)
-      stack.push(frame.refill(layer, gathered))
+      group = frame.refill(layer, gathered)
+      prove frame.can_replace(pile.layers + [group], layers[..at + 1])
+      pile.push(group)
     } else {
-      gather_down(edit budget, edit estimates, frame, edit stack, layer)
+      prove frame.can_replace(pile.layers + [layer], layers[..at + 1])
+      gather_down(edit budget, frame, edit pile, layer)
     }
   }
 
-  stack
+  pile.layers
 }
 
-// Merges a layer into the lowest in its reach that will have it, or else puts it on the stack.
-fn gather_down(
-  edit budget: Budget,
-  edit estimates: Estimates,
-  frame: Frame,
-  edit stack: List<Layer>,
-  layer: Layer,
-) {
+// Merges a layer into the lowest in its reach that will have it, or else puts it on top.
+fn gather_down(edit budget: Budget, frame: Frame, edit pile: Pile, layer: Layer) {
+  spec before = old pile.layers
+
   // It either stays on top or joins one layer of its own role, and it passes none that it overlaps.
-  claim identical(stack[..], (old stack) + [layer]) or any at in 0..stack.size {
-    identical(stack[..], (old stack).with_item_at(at, stack[at]))
-      and stack[at].role() == layer.role()
-      and layer_roster(stack[at]) == layer_roster((old stack)[at]) + layer_roster(layer)
-      and can_pass(frame.window, (old stack)[at + 1..], layer)
+  claim identical(pile.layers[..], before + [layer]) or any at in 0..pile.layers.size {
+    identical(pile.layers[..], before.with_item_at(at, pile.layers[at]))
+      and pile.layers[at].role() == layer.role()
+      and layer_roster(pile.layers[at]) == layer_roster(before[at]) + layer_roster(layer)
+      and can_pass(frame.window, before[at + 1..], layer)
   }
 
   // Unless bytes are short, it only stays above a layer in its reach if there's a real obstacle.
-  claim every at in 0..(old stack).size {
+  claim every at in 0..before.size {
     if budget.spare_bytes is none
-        and can_pass(frame.window, (old stack)[at + 1..], layer)
+        and can_pass(frame.window, before[at + 1..], layer)
         and every lower in 0..=at {
-          layer_roster(stack[lower]) == layer_roster((old stack)[lower])
+          layer_roster(pile.layers[lower]) == layer_roster(before[lower])
         } {
-      has_obstacle(frame, (old stack)[..at], (old stack)[at], layer)
+      has_obstacle(frame, before[..at], before[at], layer)
     }
   }
 
-  claim budget.has_paid(old budget, weight(stack) - weight(old stack) - layer_weight(layer))
-  claim is_permutation(roster(stack), roster(old stack) + layer_roster(layer))
-  claim frame.can_replace(stack, (old stack) + [layer])
+  claim budget.has_paid(old budget, weight(pile.layers) - weight(before) - layer_weight(layer))
+  claim is_permutation(roster(pile.layers), roster(before) + layer_roster(layer))
+  claim frame.can_replace(pile.layers, before + [layer])
 
-  lowest = lowest_in_reach(first_overlap(frame.window, stack, layer))
-  prove every at in 0..lowest { not can_pass(frame.window, stack[at + 1..], layer) }
-  for at in lowest..stack.size {
+  var incoming = Incoming(layer)
+  lowest = lowest_in_reach(first_overlap(frame.window, pile.layers, layer))
+  prove every at in 0..lowest { not can_pass(frame.window, pile.layers[at + 1..], layer) }
+  for at in lowest..pile.layers.size {
+    invariant identical(pile.layers, before) and identical(incoming.layer, layer)
+    invariant budget == old budget
+
     // Unless bytes are short, each layer that was tried had a real obstacle.
     invariant every tried in lowest..at {
-      budget.spare_bytes is not none or has_obstacle(frame, stack[..tried], stack[tried], layer)
+      budget.spare_bytes is not none or has_obstacle(frame, before[..tried], before[tried], layer)
     }
 
-    if estimates.rule_out(budget, stack, at, layer) { continue }
-    merged = budget.merge(frame, stack[..at], stack[at], layer) catch e {
-      // One that's weighed from further up than its neighbor is likely to be weighed again.
-      if e is Heavier(_) and at < stack.size - 1 { estimates.learn(at, stack[at]) }
-      continue
-    }
+    if not pile.merge_into(edit budget, frame, at, edit incoming) { continue }
 
-    prove can_pass(frame.window, stack[at + 1..], layer)
-    proof no_name_is_lost(stack, at, merged, layer)
-    proof passing_can_replace(frame, stack, at, merged, layer)
-
-    stack[at] = merged
-    estimates.forget(at)
-    estimates.forget(stack.size)
+    prove can_pass(frame.window, before[at + 1..], layer)
+    proof no_name_is_lost(before, at, pile.layers[at], layer)
+    proof passing_can_replace(frame, before, at, pile.layers[at], layer)
     return
   }
 
-  stack.push(layer)
+  pile.settle(incoming)
 }
