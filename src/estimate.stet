@@ -4,6 +4,7 @@ import splitmix
 import ./bitmap { Bitmap, Spot }
 import ./budget { Budget, Heavier }
 import ./frame { Frame }
+import ./merge { would_merge_as_pixels }
 import ./page { Layer }
 import ./page_file { least_size, size_of }
 import ./sheet
@@ -71,14 +72,6 @@ fn Pile.rules_out(self, budget: Budget, at: Size, edit incoming: Incoming) -> Bo
     and extra_bytes > spare
 }
 
-// Two areas of one tone stay a tone, and what an inversion becomes depends on other layers.
-fn would_merge_as_pixels(lower: Layer, upper: Layer) -> Bool {
-  :drawing(role, marks) = lower.content else return false
-  :drawing(upper_role, upper_marks) = upper.content else return false
-  if role != upper_role or marks is :invert(_) or upper_marks is :invert(_) { return false }
-  not (marks is :tone(tone, _) and upper_marks is :tone(upper_tone, _) and tone == upper_tone)
-}
-
 fn summary_of(layer: Layer) -> Summary {
   paint = sheet.of_layer(layer, :everything).paint
   Summary {
@@ -104,8 +97,8 @@ fn fingerprint(rows: Rows) -> u64 {
 const solid_fingerprint: u64 = fingerprint(tile.solid_rows)
 
 // Merging two layers as pixels adds at least this many bytes, since a tile where only one of them
-// paints is in the merged layer as it is. Returns none if either is blank, which leaves the other
-// as it was.
+// paints is in the merged layer as it is. Returns none if either is blank, since `merge` doesn't
+// promise pixels then.
 fn least_growth(lower: Summary, upper: Summary) -> Int? {
   if lower.opaque.is_empty() or upper.opaque.is_empty() { return none }
   var unchanged = List<u64>()

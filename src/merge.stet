@@ -1,4 +1,4 @@
-// Merges two neighboring layers into one, or says what prevents it.
+// Merges two layers into one, as if the upper lay directly on the lower, or says what prevents it.
 import ./bitmap { Bitmap, Point }
 import ./frame { Frame }
 import ./meaning {
@@ -46,6 +46,17 @@ pub fn merge(frame: Frame, beneath: [Layer], lower: Layer, upper: Layer) -> Laye
     }
   }
 
+  // The estimates rely on this, so a new special case below has to be ruled out of
+  // `would_merge_as_pixels` too. Otherwise gathering could refuse a merge that fits.
+  claim if succeeds
+      and would_merge_as_pixels(lower, upper)
+      and is_drawn(lower)
+      and is_drawn(upper) {
+    result.mask is none and result.content is :drawing(_, :paint(paint)) and every p: Point {
+      marks_effect(:paint(paint), p) == pair_effect(lower, upper, :everything, p)
+    }
+  }
+
   // A merge is only refused for a reason that's true, at the point that it names.
   claim if fails Obstacle(obstacle) { is_in_the_way(obstacle, frame, beneath, lower, upper) }
 
@@ -67,6 +78,19 @@ pub fn merge(frame: Frame, beneath: [Layer], lower: Layer, upper: Layer) -> Laye
 
   both.lay(upper_sheet)
   Layer { name, merged_names, content: :drawing(role, combined(frame, beneath, role, both)) }
+}
+
+// Says that these would merge into just the pixels that they paint, unless one is blank. Two areas
+// of one tone stay a tone instead, and what an inversion becomes depends on other layers.
+pub fn would_merge_as_pixels(lower: Layer, upper: Layer) -> Bool {
+  :drawing(role, marks) = lower.content else return false
+  :drawing(upper_role, upper_marks) = upper.content else return false
+  if role != upper_role or marks is :invert(_) or upper_marks is :invert(_) { return false }
+  not (marks is :tone(tone, _) and upper_marks is :tone(upper_tone, _) and tone == upper_tone)
+}
+
+spec fn is_drawn(layer: Layer) -> Bool {
+  any p: Point { layer_effect(layer, :everything, p) != :clear }
 }
 
 spec fn pair_effect(lower: Layer, upper: Layer, view: View, p: Point) -> Effect {
@@ -155,6 +179,10 @@ fn combined(frame: Frame, beneath: [Layer], role: Role, both: Sheet) -> Marks fa
     }
   }
 
+  claim if succeeds and every p: Point { both.at(p) != :invert } {
+    result is :paint(paint) and identical(paint, both.paint)
+  }
+
   claim if succeeds and result is :invert(_) {
     any p: Point { both.at(p) == :invert }
   }
@@ -163,6 +191,8 @@ fn combined(frame: Frame, beneath: [Layer], role: Role, both: Sheet) -> Marks fa
     cannot_be_one_layer(obstacle, frame, beneath, role, p => both.at(p))
   }
 
+  // These ask for a sample because the claims need a pixel to point at if there is one. `is_empty`
+  // would give the same answer, but it isn't proved that a bitmap which has a tile has a pixel.
   inverted = clipped(both.inversions(), frame.window)
   if inverted.sample() is none { return :paint(both.paint) }
   if clipped(both.paint.opaque, frame.window).sample() is none { return :invert(both.inversions()) }
