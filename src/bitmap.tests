@@ -1,4 +1,4 @@
-import ./samples { Span, contains, spans_bitmap, strip }
+import ./bitmap_helpers { Span, contains, spans_bitmap, strip }
 
 test "bitmaps act as sets of pixels" (a: List<Span>, b: List<Span>) {
   first = spans_bitmap(a)

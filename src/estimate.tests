@@ -1,5 +1,5 @@
 import ./merge { merge }
-import ./sample_pages { Spread, all_layers }
+import ./random_pages { Spread, all_layers }
 import ./sketch
 
 fn growth(lower: Layer, upper: Layer) -> Int {

@@ -1,8 +1,9 @@
 import ./page { View }
-import ./sample_pages {
-  Limit, Spread, composed, roles_by_name, scattered_page, strip_page, telling_points,
-}
+import ./random_pages { Spread, scattered_page, telling_points }
+import ./reduce_helpers { Limit }
 import ./sketch
+import ./sketched_pages { strip_page }
+import ./slow_render { composed, roles_by_name }
 
 // Gathers a page from a file that this program wrote.
 fn gather_own(sample: Page) -> Reduction { gather(sample, page_file.encode(sample).size) }

@@ -1,16 +1,17 @@
 import random
+import ./bitmap_helpers { drawing_of }
 import ./gather { gather }
 import ./page { Page, View, count_layers }
 import ./page_file
+import ./random_pages {
+  Spread, all_layers, busy_points, random_kept, random_marks, random_page, telling_points,
+}
 import ./reduce { Reduction, reduce }
 import ./report { Totals, report }
-import ./sample_pages {
-  Spread, all_layers, busy_points, composed, random_kept, random_marks, random_page, slow_is_kept,
-  strip_page, telling_points,
-}
-import ./samples { drawing_of }
 import ./sheet
 import ./sketch
+import ./sketched_pages { strip_page }
+import ./slow_render { composed, slow_is_kept }
 
 fn keeping(names: [Text], sample: Page, gathers: Bool = false) -> Reduction {
   (size, kept) = (page_file.encode(sample).size, Kept { names: Set.of(names) })

@@ -6,7 +6,9 @@ import server/scenarios {
   write_file,
 }
 import ./loose_files { loosely_encoded }
-import ./sample_pages { Spread, random_page, slow_render, strip_page }
+import ./random_pages { Spread, random_page }
+import ./sketched_pages { strip_page }
+import ./slow_render { slow_render }
 
 fn with_page(sample: Page, scene: fn()) {
   bytes = page_file.encode(sample)

@@ -1,8 +1,8 @@
 import random
-import ./sample_pages {
-  Pixel, busy_points, composed, possible_pixels, random_marks, random_mask, random_page, strip_page,
-}
-import ./samples { contains }
+import ./bitmap_helpers { contains }
+import ./random_pages { busy_points, random_marks, random_mask, random_page }
+import ./sketched_pages { strip_page }
+import ./slow_render { Pixel, composed, possible_pixels }
 
 // Merges the top two layers of a sketch that's 8 pixels wide.
 fn merge_top(layers: Str, base: Base = :paper) -> Layer {

@@ -5,8 +5,11 @@ import ./bitmap { Bitmap, Point }
 import ./gather { gather_within }
 import ./kept { Kept }
 import ./page { Layer, Marks, Page, Paint, Role }
+import ./random_pages { busy_points, random_kept, random_page }
 import ./reduce { reduce_within }
-import ./sample_pages { Limit, Pixel, busy_points, composed, random_kept, random_page, strip_page }
+import ./reduce_helpers { Limit }
+import ./sketched_pages { strip_page }
+import ./slow_render { Pixel, composed }
 
 fn does_at(layer: Layer, p: Point) -> List<Pixel> {
   Pixel.all.map(beneath => composed([layer], :everything, p, beneath))

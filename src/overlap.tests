@@ -1,6 +1,8 @@
 import random
-import ./sample_pages { busy_points, random_mask, random_page, slow_touches, strip_page }
-import ./samples { contains, drawing_of }
+import ./bitmap_helpers { contains, drawing_of }
+import ./random_pages { busy_points, random_mask, random_page }
+import ./sketched_pages { strip_page }
+import ./slow_render { slow_touches }
 
 // Shows where the top layer of a sketch overlaps the first that's in its way.
 fn top_overlap(lines: Str) -> Text {

@@ -1,5 +1,5 @@
 import ./loose_files { loosely_encoded }
-import ./sample_pages { Spread, random_page }
+import ./random_pages { Spread, random_page }
 
 // Puts the magic before a body, and the right checksum after it.
 fn sealed(body: [u8]) -> List<u8> {

@@ -1,4 +1,4 @@
-import ./samples { Span, contains, spans_bitmap, strip }
+import ./bitmap_helpers { Span, contains, spans_bitmap, strip }
 
 test "dots repeat from the page's corner, across the edges of tiles" (
   dots: Pattern,

@@ -1,19 +1,19 @@
 // Judges the printed report of a drawn page. The slow renderer says whether each reason is true of
 // the layer, the point and the view that it names.
 import ./bitmap { Bitmap, Point }
+import ./bitmap_helpers { contains }
 import ./frame { Frame }
 import ./gather { gather_within }
 import ./kept { Kept }
 import ./merge { merge }
 import ./page { Base, Layer, Page, View }
 import ./page_file
+import ./random_pages { Spread, random_kept }
 import ./reduce { reduce_within }
+import ./reduce_helpers { Limit }
 import ./report { Totals, report }
-import ./sample_pages {
-  Limit, Spread, composed, possible_pixels, random_kept, slow_is_kept, slow_overlap, slow_touches,
-  strip_page,
-}
-import ./samples { contains }
+import ./sketched_pages { strip_page }
+import ./slow_render { composed, possible_pixels, slow_is_kept, slow_overlap, slow_touches }
 import ./ungroup { ungroup }
 
 // What a report says, by the name of the layer that it says it under.

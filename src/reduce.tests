@@ -1,10 +1,10 @@
 import ./bitmap { Point }
 import ./page { View }
-import ./sample_pages {
-  Limit, Spread, broad_page, busy_points, composed, random_page, roles_by_name, slow_render,
-  strip_page,
-}
+import ./random_pages { Spread, broad_page, busy_points, random_page }
+import ./reduce_helpers { Limit }
 import ./sketch
+import ./sketched_pages { strip_page }
+import ./slow_render { composed, roles_by_name, slow_render }
 
 fn names_left(lines: Str) -> List<Text> {
   reduce_within(Limit.unlimited.budget, strip_page(lines)).page.layers.map(layer => layer.name)

@@ -1,8 +1,10 @@
 import ./gather { gather_within }
 import ./page { Page }
+import ./random_pages { random_page }
 import ./reduce { reduce_within }
-import ./sample_pages { Limit, random_page, strip_page }
+import ./reduce_helpers { Limit }
 import ./sketch
+import ./sketched_pages { strip_page }
 
 fn report_on(sample: Page, limit: Limit = :unlimited) -> Text {
   report(

@@ -1,6 +1,6 @@
 import random
 import ./bitmap { Point }
-import ./samples { contains, drawing_of }
+import ./bitmap_helpers { contains, drawing_of }
 
 fn drawn(shape: Shape) -> Text { drawing_of(shape.pixels(5, 4), 5, 4) }
 

@@ -1,5 +1,6 @@
-import ./sample_pages { busy_points, random_page, slow_render }
-import ./samples { contains }
+import ./bitmap_helpers { contains }
+import ./random_pages { busy_points, random_page }
+import ./slow_render { slow_render }
 
 test "a page renders as it does one pixel at a time" (seed: u32, view: View) {
   sample = random_page(seed)

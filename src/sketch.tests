@@ -1,7 +1,7 @@
 import random { Rng }
 import tasks
+import ./bitmap_helpers { drawing_of }
 import ./page { View }
-import ./samples { drawing_of }
 import ./sheet
 
 const every_part = """

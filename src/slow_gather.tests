@@ -7,11 +7,11 @@ import ./frame { Frame }
 import ./gather { gather_within }
 import ./kept { Kept }
 import ./page { Layer, Page }
+import ./random_pages { random_kept, random_page, scattered_page }
 import ./reduce { Reduction, reduce_within }
-import ./sample_pages {
-  Limit, random_kept, random_page, scattered_page, slow_is_kept, slow_overlap,
-}
+import ./reduce_helpers { Limit }
 import ./sketch
+import ./slow_render { slow_is_kept, slow_overlap }
 
 // `masks` are those of the groups around the stack.
 fn slow_round(edit budget: Budget, frame: Frame, masks: List<Bitmap>, edit stack: List<Layer>) {

@@ -1,9 +1,9 @@
+import ./bitmap_helpers { contains }
 import ./kept { Kept }
 import ./page { Blend }
-import ./sample_pages {
-  Pixel, busy_points, composed, random_kept, random_page, slow_is_kept, slow_touches, strip_page,
-}
-import ./samples { contains }
+import ./random_pages { busy_points, random_kept, random_page }
+import ./sketched_pages { strip_page }
+import ./slow_render { Pixel, composed, slow_is_kept, slow_touches }
 
 fn ungrouped(lines: Str) -> List<Layer> {
   ungroup(Frame { base: :paper }, strip_page(lines).layers[0])

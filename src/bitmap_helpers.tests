@@ -1,4 +1,4 @@
-// Values for tests to generate.
+// Makes bitmaps for tests, and reads them back.
 import ./bitmap { Bitmap, Point }
 
 // Tests draw on a strip that lies across the edges of six tiles.

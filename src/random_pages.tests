@@ -1,13 +1,10 @@
-// Random pages, and a slow renderer to judge them by, which follows FORMAT.md.
+// Makes random pages, of several kinds.
 import random { Rng }
 import ./bitmap { Bitmap, Point }
-import ./budget { Budget }
 import ./kept { Kept }
-import ./page { Base, Blend, Ink, Layer, Marks, Page, Paint, Role, Tone, View }
+import ./page { Blend, Ink, Layer, Marks, Page, Paint, Role, Tone }
 import ./pattern { Pattern }
-import ./samples { contains }
 import ./shape { Corner, Shape }
-import ./sketch
 
 // Layers only touch these pixels, so they often overlap. They lie in four tiles.
 pub fn busy_points() -> List<Point> {
@@ -252,96 +249,4 @@ pub fn random_kept(sample: Page, seed: u32) -> Kept {
   }
 
   Kept { names }
-}
-
-pub fn slow_is_kept(kept: Kept, layer: Layer) -> Bool {
-  :drawing(_, marks) = layer.content else return false
-  kept.names.any(name => name == layer.name or marks is :invert(_))
-}
-
-pub type Pixel = clear | black | white
-
-// What a stack may find beneath it.
-pub fn possible_pixels(base: Base) -> List<Pixel> {
-  match base {
-    :paper => [:white]
-    :nothing => [:clear]
-    :outer_layers => [:clear, :black, :white]
-  }
-}
-
-fn drawn(marks: Marks, p: Point, beneath: Pixel) -> Pixel {
-  match marks {
-    :paint(paint) => {
-      if not contains(paint.opaque, p) { return beneath }
-      if contains(paint.black, p) { :black } else { :white }
-    }
-    :tone(tone, area) => {
-      row = tone.pattern.rows[Int(p.y) % tone.pattern.rows.size]
-      is_dot = ((row >> (Int(p.x) % tone.pattern.width)) & 1) == 1
-      if not (is_dot and contains(area, p)) { return beneath }
-      if tone.ink == :black { :black } else { :white }
-    }
-    :invert(area) => {
-      if beneath == :clear or not contains(area, p) { return beneath }
-      if beneath == :black { :white } else { :black }
-    }
-  }
-}
-
-pub fn composed(layers: [Layer], view: View, p: Point, beneath: Pixel) -> Pixel {
-  var pixel = beneath
-  for layer in layers {
-    if layer.mask is some(mask) and not contains(mask, p) { continue }
-    match layer.content {
-      :drawing(role, marks) => {
-        if view == :everything or view.name == role.name { pixel = drawn(marks, p, pixel) }
-      }
-      :group(:pass_through, inner) => pixel = composed(inner, view, p, pixel)
-      :group(:isolated, inner) => {
-        own = composed(inner, view, p, :clear)
-        if own != :clear { pixel = own }
-      }
-    }
-  }
-
-  pixel
-}
-
-// Says whether a layer paints or inverts a pixel, or a group has one that does.
-pub fn slow_touches(layer: Layer, p: Point) -> Bool {
-  if layer.mask is some(mask) and not contains(mask, p) { return false }
-  match layer.content {
-    :drawing(_, marks) => Pixel.all.any(beneath => drawn(marks, p, beneath) != beneath)
-    :group(_, inner) => inner.any(member => slow_touches(member, p))
-  }
-}
-
-// Returns the first pixel in reading order where two layers of a busy or a scattered page overlap.
-// `masks` are those of the groups around them.
-pub fn slow_overlap(masks: [Bitmap], lower: Layer, upper: Layer) -> Point? {
-  telling_points.first_where(p => {
-    slow_touches(upper, p) and slow_touches(lower, p) and masks.all(mask => contains(mask, p))
-  })
-}
-
-// Says which of the busy points are black.
-pub fn slow_render(page: Page, view: View) -> List<Bool> {
-  busy_points().map(p => composed(page.layers, view, p, :white) == :black)
-}
-
-// Lists each drawing that has gone into these layers, with the role that it has there.
-pub fn roles_by_name(layers: [Layer]) -> List<(Text, Role)> {
-  layers.flat_map(layer => match layer.content {
-    :drawing(role, _) => ([layer.name] + layer.merged_names).map(name => (name, role))
-    :group(_, inner) => roles_by_name(inner)
-  })
-}
-
-// Makes a page that's 8 pixels wide and 1 high from a sketch, with `;` between its lines.
-pub fn strip_page(lines: Str) -> Page { sketch.parse("page 8 1\n" + lines.replace(";", "\n")) }
-
-pub table Limit | budget: Budget {
-  unlimited     | Budget { spare_bytes: none }
-  tight         | Budget { spare_bytes: 0 }
 }
