@@ -38,28 +38,57 @@ pub fn random_marks(edit rng: Rng) -> Marks {
   }
 }
 
-fn random_layers(edit rng: Rng, prefix: Str, depth: Int) -> List<Layer> {
-  var layers = List<Layer>()
-  for index in 0..rng.below(7) {
-    name = "{prefix}{index}"
-    mask = random_mask(edit rng)
-    if depth > 0 and rng.chance(0.3) {
-      blend: Blend = if rng.chance(0.5) { :isolated } else { :pass_through }
-      inner = random_layers(edit rng, "{name}.", depth - 1)
-      layers.push(Layer { name, mask, content: :group(blend, inner) })
-    } else {
-      role: Role = if rng.chance(0.3) { :lettering } else { :artwork }
-      layers.push(Layer { name, mask, content: :drawing(role, random_marks(edit rng)) })
-    }
-  }
+// How many layers a stack has, and the chance that a layer is or has each of these.
+data Odds {
+  fewest: Int,
+  most: Int,
+  group: F64,
+  isolated: F64,
+  group_mask: F64,
+  lettering: F64,
+  drawing_mask: F64,
+}
 
-  layers
+// Groups nest up to `depth` deep, and each layer's name is `prefix` and then its place.
+fn random_layers(
+  edit rng: Rng,
+  odds: Odds,
+  prefix: Str,
+  depth: Int,
+  new_mask: fn(edit Rng) -> Bitmap,
+  new_marks: fn(edit Rng) -> Marks,
+) -> List<Layer> {
+  List.filled_by(rng.between(odds.fewest, odds.most), index => {
+    name = "{prefix}{index}"
+    is_group = depth > 0 and rng.chance(odds.group)
+    has_mask = rng.chance(if is_group { odds.group_mask } else { odds.drawing_mask })
+    mask = if has_mask { some(new_mask(edit rng)) } else { none }
+    if is_group {
+      blend: Blend = if rng.chance(odds.isolated) { :isolated } else { :pass_through }
+      inner = random_layers(edit rng, odds, "{name}.", depth - 1, new_mask, new_marks)
+      Layer { name, mask, content: :group(blend, inner) }
+    } else {
+      role: Role = if rng.chance(odds.lettering) { :lettering } else { :artwork }
+      Layer { name, mask, content: :drawing(role, new_marks(edit rng)) }
+    }
+  })
+}
+
+const busy_odds = Odds {
+  fewest: 0,
+  most: 6,
+  group: 0.3,
+  isolated: 0.5,
+  group_mask: 0.3,
+  lettering: 0.3,
+  drawing_mask: 0.3,
 }
 
 // No two of its layers have the same name.
 pub fn random_page(seed: u32) -> Page {
   var rng = random.new(seed)
-  Page { width: 70, height: 66, layers: random_layers(edit rng, "", 3) }
+  layers = random_layers(edit rng, busy_odds, "", 3, random_area, random_marks)
+  Page { width: 70, height: 66, layers }
 }
 
 const broad_width = 260
@@ -91,37 +120,28 @@ fn broad_marks(edit rng: Rng) -> Marks {
   }
 }
 
-fn broad_layers(edit rng: Rng, prefix: Str, depth: Int) -> List<Layer> {
-  List.filled_by(rng.between(2, 4), index => {
-    name = "{prefix}{index}"
-    is_group = depth > 0 and rng.chance(0.25)
-    mask = if rng.chance(if is_group { 0.7 } else { 0.1 }) {
-      some(broad_area(edit rng))
-    } else {
-      none
-    }
-
-    if is_group {
-      blend: Blend = if rng.chance(0.4) { :isolated } else { :pass_through }
-      Layer { name, mask, content: :group(blend, broad_layers(edit rng, "{name}.", depth - 1)) }
-    } else {
-      role: Role = if rng.chance(0.25) { :lettering } else { :artwork }
-      Layer { name, mask, content: :drawing(role, broad_marks(edit rng)) }
-    }
-  })
+const broad_odds = Odds {
+  fewest: 2,
+  most: 4,
+  group: 0.25,
+  isolated: 0.4,
+  group_mask: 0.7,
+  lettering: 0.25,
+  drawing_mask: 0.1,
 }
 
 // Its layers cover many tiles, and are mostly tones, so that merging them often adds bytes.
 pub fn broad_page(seed: u32) -> Page {
   var rng = random.new(seed)
-  Page { width: broad_width, height: broad_height, layers: broad_layers(edit rng, "", 2) }
+  layers = random_layers(edit rng, broad_odds, "", 2, broad_area, broad_marks)
+  Page { width: broad_width, height: broad_height, layers }
 }
 
 // A few busy layers in a group that's too heavy to dissolve, since each of the tones above them
 // would take on the outline of its mask.
 fn panel_page(seed: u32) -> Page {
   var rng = random.new(seed)
-  var layers = random_layers(edit rng, "0.", 1)
+  var layers = random_layers(edit rng, busy_odds, "0.", 1, random_area, random_marks)
   whole =
     Shape.rect(Corner { x: 0, y: 0 }, broad_width, broad_height).pixels(broad_width, broad_height)
   tone = Tone { ink: :black, pattern: Pattern { width: 2, rows: [1] } }
@@ -194,32 +214,29 @@ fn scattered_mask(edit rng: Rng) -> Bitmap {
   mask
 }
 
-fn scattered_layers(edit rng: Rng, prefix: Str, depth: Int, cell_share: F64) -> List<Layer> {
-  List.filled_by(rng.between(2, 12), index => {
-    name = "{prefix}{index}"
-    is_group = depth > 0 and rng.chance(0.15)
-    mask = if rng.chance(if is_group { 0.6 } else { 0.05 }) {
-      some(scattered_mask(edit rng))
-    } else {
-      none
-    }
-
-    if is_group {
-      blend: Blend = if rng.chance(0.6) { :isolated } else { :pass_through }
-      inner = scattered_layers(edit rng, "{name}.", depth - 1, cell_share)
-      Layer { name, mask, content: :group(blend, inner) }
-    } else {
-      role: Role = if rng.chance(0.45) { :lettering } else { :artwork }
-      Layer { name, mask, content: :drawing(role, scattered_marks(edit rng, cell_share)) }
-    }
-  })
+const scattered_odds = Odds {
+  fewest: 2,
+  most: 12,
+  group: 0.15,
+  isolated: 0.6,
+  group_mask: 0.6,
+  lettering: 0.45,
+  drawing_mask: 0.05,
 }
 
 // Its layers seldom overlap, so there's much to gather.
 pub fn scattered_page(seed: u32) -> Page {
   var rng = random.new(seed)
   cell_share = [0.0, 0.5, 1.0][rng.below(3)]
-  Page { width: 320, height: 66, layers: scattered_layers(edit rng, "", 2, cell_share) }
+  layers = random_layers(
+    edit rng,
+    scattered_odds,
+    "",
+    2,
+    scattered_mask,
+    (edit own) => scattered_marks(edit own, cell_share),
+  )
+  Page { width: 320, height: 66, layers }
 }
 
 pub type Spread = busy | broad | panel | scattered
