@@ -1,27 +1,13 @@
 import ./page { View }
 import ./random_pages { Spread, scattered_page, telling_points }
-import ./reduce_helpers { Limit }
+import ./reduce_helpers { Limit, listing, reduce_own }
 import ./sketch
 import ./sketched_pages { strip_page }
 import ./slow_render { composed, roles_by_name }
 
-// Gathers a page from a file that this program wrote.
-fn gather_own(sample: Page) -> Reduction { gather(sample, page_file.encode(sample).size) }
-
-fn plain(sample: Page) -> Page { reduce(sample, page_file.encode(sample).size).page }
-
-// Lists layers from the bottom up, with `+` before each merged name and a group's layers in
-// brackets.
-fn listing(layers: [Layer]) -> Text {
-  layers
-    .map(layer => match layer.content {
-      :drawing(_, _) => ([layer.name] + layer.merged_names).join("+")
-      :group(_, inner) => "{layer.name}[{listing(inner)}]"
-    })
-    .join(" ")
+fn gathered(lines: Str) -> Text {
+  listing(reduce_own(strip_page(lines), gathers: true).page.layers)
 }
-
-fn gathered(lines: Str) -> Text { listing(gather_own(strip_page(lines)).page.layers) }
 
 fn art(name: Str, x: Int) -> Text { "paint {name}; black rect {x} 0 1 1;" }
 fn word(name: Str, x: Int) -> Text { "paint {name} lettering; white rect {x} 0 1 1;" }
@@ -88,7 +74,7 @@ test "every pixel stays the same" (seed: u32, spread: Spread, limit: Limit) {
 
 test "every drawing is accounted for, in its role" (seed: u32, spread: Spread) {
   sample = spread.page(seed)
-  expect roles_by_name(gather_own(sample).page.layers).sorted_by(entry => entry.0)
+  expect roles_by_name(reduce_own(sample, gathers: true).page.layers).sorted_by(entry => entry.0)
     == roles_by_name(sample.layers).sorted_by(entry => entry.0)
 }
 
@@ -97,9 +83,9 @@ test "the file is no heavier, and has no more layers than without gathering" (
   spread: Spread,
 ) {
   sample = spread.page(seed)
-  saved = gather_own(sample).page
+  saved = reduce_own(sample, gathers: true).page
   expect page_file.encode(saved).size <= page_file.encode(sample).size
-  expect count_layers(saved.layers) <= count_layers(plain(sample).layers)
+  expect count_layers(saved.layers) <= count_layers(reduce_own(sample).page.layers)
 }
 
 const two_tones = """
@@ -122,14 +108,15 @@ test "a heavy merge is made if the file that was read has room for it, to the by
 
 test "a heavy merge is made if later ones pay for it" {
   cover = "paint Dot lettering\nblack rect 8 200 1 1\npaint Cover\nwhite rect 0 0 256 128\n"
-  expect listing(gather_own(sketch.parse(two_tones + cover)).page.layers)
+  expect listing(reduce_own(sketch.parse(two_tones + cover), gathers: true).page.layers)
     == "Sky+Sea+Cover Word+Dot"
 }
 
 test "a layer that's too heavy for the lowest merges into the next" {
   more =
     "paint Dot lettering\nblack rect 8 200 1 1\ntone Wave black xx.../.....\narea rect 0 128 64 64"
-  expect listing(gather_own(sketch.parse(two_tones + more)).page.layers) == "Sky Word+Dot Sea+Wave"
+  expect listing(reduce_own(sketch.parse(two_tones + more), gathers: true).page.layers)
+    == "Sky Word+Dot Sea+Wave"
 }
 
 // Adds these layers to the two tones, each after lettering that keeps it from its neighbor.
@@ -156,6 +143,8 @@ test "a tone is weighed as the last merge has left it" {
 
 test "many scattered pages gather, and many would be too heavy, so these tests have work to do" {
   samples = List.filled_by(30, seed => scattered_page(u32(seed)))
-  expect samples.count(sample => gather_own(sample).budget.spare_bytes is not none) >= 5
-  expect samples.count(sample => gather_own(sample).page != plain(sample)) >= 15
+  expect samples.count(sample => reduce_own(sample, gathers: true).budget.spare_bytes is not none)
+    >= 5
+  expect samples.count(sample => reduce_own(sample, gathers: true).page != reduce_own(sample).page)
+    >= 15
 }

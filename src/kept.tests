@@ -1,29 +1,15 @@
 import random
 import ./bitmap_helpers { drawing_of }
-import ./gather { gather }
 import ./page { Page, View, count_layers }
 import ./page_file
 import ./random_pages {
   Spread, all_layers, busy_points, random_kept, random_marks, random_page, telling_points,
 }
-import ./reduce { Reduction, reduce }
-import ./report { Totals, report }
+import ./reduce_helpers { listing, reduce_own, report_on }
 import ./sheet
 import ./sketch
 import ./sketched_pages { strip_page }
 import ./slow_render { composed, slow_is_kept }
-
-fn keeping(names: [Text], sample: Page, gathers: Bool = false) -> Reduction {
-  (size, kept) = (page_file.encode(sample).size, Kept { names: Set.of(names) })
-  if gathers { gather(sample, size, kept) } else { reduce(sample, size, kept) }
-}
-
-fn names_left(reduction: Reduction) -> List<Text> { reduction.page.layers.map(layer => layer.name) }
-
-fn report_on(reduction: Reduction) -> Text {
-  totals = Totals { layers: 0, bytes: 0 }
-  report(totals, totals, reduction)
-}
 
 const balloon = "paint Balloon lettering; white rect 0 0 6 1;"
 const words = "paint Words lettering; black rect 2 0 3 1;"
@@ -32,42 +18,45 @@ test "a kept layer merges with nothing, even if it or its neighbor is blank" {
   own = each("paint Words lettering;", words, words + "mask rect 2 0 1 1;")
   other = each("paint Blank lettering;", balloon)
   sample = strip_page(each(other + own, own + other))
-  expect keeping(["Words"], sample, each(false, true)).page == sample
+  expect reduce_own(sample, keep: ["Words"], gathers: each(false, true)).page == sample
 }
 
 test "nor does a kept tone join one with the same dots" {
   sample = strip_page("tone Sky black x.; area rect 0 0 4 1; tone Sea black x.; area rect 4 0 4 1")
-  expect keeping([each("Sky", "Sea")], sample, each(false, true)).page == sample
+  expect reduce_own(sample, keep: [each("Sky", "Sea")], gathers: each(false, true)).page == sample
 }
 
 test "only a drawing's own name counts, letter for letter" {
   var sample = strip_page("paint a; group Words; paint words; paint \"Words \"; end; paint b")
   sample.layers[2].merged_names = ["Words"]
-  expect names_left(keeping(["Words"], sample)) == ["a"]
+  expect listing(reduce_own(sample, keep: ["Words"]).page.layers) == "a+words+Words +b+Words"
 }
 
 test "every layer with the name is kept, at any depth, and the others merge" {
   sample = strip_page("paint a; paint b; {words} group g; group h isolated; {words} end; end")
-  expect names_left(keeping(["Words"], sample)) == ["a", "Words", "Words"]
+  expect listing(reduce_own(sample, keep: ["Words"]).page.layers) == "a+b Words Words"
 }
 
 test "a layer gathers past a kept one, unless they overlap" {
-  (x, expected) = each((1, "Balloon Words"), (2, "Balloon Words Sigh"))
+  (x, expected) = each((1, "Balloon+Sigh Words"), (2, "Balloon Words Sigh"))
   sample = strip_page("{balloon} {words} paint Sigh lettering; black rect {x} 0 1 1")
-  expect names_left(keeping(["Words"], sample, gathers: true)).join(" ") == expected
+  expect listing(reduce_own(sample, keep: ["Words"], gathers: true).page.layers) == expected
 }
 
 test "being kept is the reason before an inversion, and the upper layer is named if both are" {
   sample = strip_page("{words} paint Line; black rect 0 0 1 1; invert Flash; area rect 2 0 1 1")
-  expect report_on(keeping([], sample)).contains(`apart from "Line": "Flash" inverts lettering`)
+  expect report_on(reduce_own(sample)).contains(`apart from "Line": "Flash" inverts lettering`)
   for name in ["Words", "Line", "Flash"] {
-    expect report_on(keeping([name], sample)).contains(`apart from "Line": "Flash" is kept`)
+    expect report_on(reduce_own(sample, keep: [name]))
+      .contains(`apart from "Line": "Flash" is kept`)
   }
 
   flash_first =
     strip_page("{words} invert Flash; area rect 2 0 1 1; paint Line; black rect 0 0 1 1")
-  expect report_on(keeping(["Words"], flash_first)).contains(`apart from "Flash": "Flash" is kept`)
-  expect report_on(keeping(["Line"], flash_first)).contains(`apart from "Flash": "Line" is kept`)
+  expect report_on(reduce_own(flash_first, keep: ["Words"]))
+    .contains(`apart from "Flash": "Flash" is kept`)
+  expect report_on(reduce_own(flash_first, keep: ["Line"]))
+    .contains(`apart from "Flash": "Line" is kept`)
 }
 
 test "it's the reason before weight too" {
@@ -79,14 +68,14 @@ test "it's the reason before weight too" {
       area rect 0 0 256 64
     """)
 
-  expect report_on(keeping([], sample)).contains(`apart from "Sky": merging them would add`)
-  expect report_on(keeping(["Sea"], sample)).contains(`apart from "Sky": "Sea" is kept`)
+  expect report_on(reduce_own(sample)).contains(`apart from "Sky": merging them would add`)
+  expect report_on(reduce_own(sample, keep: ["Sea"])).contains(`apart from "Sky": "Sea" is kept`)
 }
 
 test "but not between lettering and artwork, or beside a group" {
   inset =
     "group Inset isolated; paint Sign; black rect 7 0 1 1; invert Glow lettering; area rect 7 0 1 1"
-  text = report_on(keeping(["Words"], strip_page("paint Sky; {words} {inset}; end")))
+  text = report_on(reduce_own(strip_page("paint Sky; {words} {inset}; end"), keep: ["Words"]))
   expect text.contains(`apart from "Sky": lettering is never merged with artwork`)
   expect text.contains(`apart from "Words": "Inset" stays a group`)
 }
@@ -96,15 +85,16 @@ fn panel() -> Text { "group Panel {each("", "isolated")}; mask rect 0 0 4 1;" }
 
 test "a group stays if its mask is all that hides part of a kept layer" {
   sample = strip_page("{panel()} {balloon} {words} end")
-  reduction = keeping(["Words"], sample, each(false, true))
+  reduction = reduce_own(sample, keep: ["Words"], gathers: each(false, true))
   expect reduction.page == sample
   expect report_on(reduction)
     .contains(`stays a group: "Words" is kept, and the group's mask hides it at (4, 0)`)
 }
 
 test "the highest such layer is named" {
-  expect report_on(keeping(["Words", "Balloon"], strip_page("{panel()} {balloon} {words} end")))
-    .contains(`stays a group: "Words" is kept`)
+  expect report_on(reduce_own(strip_page("{panel()} {balloon} {words} end"), keep: [
+    "Words", "Balloon",
+  ])).contains(`stays a group: "Words" is kept`)
 }
 
 test "otherwise the group is dissolved, and only its other layers are cut" {
@@ -115,27 +105,28 @@ test "otherwise the group is dissolved, and only its other layers are cut" {
     "tone Words black xx...... lettering; area rect 0 0 8 1;",
   )
 
-  expect keeping(["Words"], strip_page("{panel()} {balloon} {own} end")).page
+  expect reduce_own(strip_page("{panel()} {balloon} {own} end"), keep: ["Words"]).page
     == strip_page("paint Balloon lettering; white rect 0 0 4 1; {own}")
 }
 
 test "of two masks that hide the same part, only the outer one's group stays" {
   sample = strip_page("{panel()} group Speech; mask rect 1 0 3 1; {words} end; end")
-  expect keeping(["Words"], sample).page.layers[0].content is :group(_, inner)
+  expect reduce_own(sample, keep: ["Words"]).page.layers[0].content is :group(_, inner)
     and inner == strip_page(words).layers
 }
 
 test "a group that stays takes on the mask of one that's dissolved around it" {
   inside = "paint Words lettering; black rect 0 0 8 1; end;"
   sample = strip_page("{panel()} group Speech; mask rect 2 0 4 1; {inside} end")
-  expect keeping(["Words"], sample).page == strip_page("group Speech; mask rect 2 0 2 1; {inside}")
+  expect reduce_own(sample, keep: ["Words"]).page
+    == strip_page("group Speech; mask rect 2 0 2 1; {inside}")
 }
 
 const flash = "invert Flash; area rect 0 0 8 1;"
 
 test "an isolated group stays if a kept inversion would get out" {
   sample = strip_page("group Inset isolated; paint Line; black rect 0 0 2 1; {flash} end")
-  reduction = keeping(["Flash"], sample, each(false, true))
+  reduction = reduce_own(sample, keep: ["Flash"], gathers: each(false, true))
   expect reduction.page == sample
   expect report_on(reduction)
     .contains("stays a group: without it, an inversion would get out at (2, 0)")
@@ -143,23 +134,23 @@ test "an isolated group stays if a kept inversion would get out" {
 
 test "it's dissolved if the inversion has paint beneath it, but no other is cut instead" {
   line = "paint Line; black rect 0 0 8 1;"
-  expect keeping(["Flash"], strip_page("group Inset isolated; {line} {flash} end")).page
+  expect reduce_own(strip_page("group Inset isolated; {line} {flash} end"), keep: ["Flash"]).page
     == strip_page(line + flash)
 
   glow = "invert Glow; area rect 0 0 8 1;"
   sample = strip_page("group Inset isolated; {flash} {glow} {flash} end")
-  expect keeping(["Flash"], sample).page == sample
+  expect reduce_own(sample, keep: ["Flash"]).page == sample
 }
 
 test "nor is an inversion cut inside a group that stays" {
   inside = "{words} paint Line; black rect 0 0 1 1; invert Flash; area rect 0 0 2 1;"
   sample = strip_page("group Inset isolated; group Panel; mask rect 0 0 4 1; {inside} end; end")
-  expect keeping(["Words"], sample).page == sample
+  expect reduce_own(sample, keep: ["Words"]).page == sample
 }
 
 test "a group stays if its mask hides part of an inversion that wasn't named" {
   sample = strip_page("{words} group Panel; mask rect 0 0 4 1; {flash} end")
-  reduction = keeping(["Words"], sample, each(false, true))
+  reduction = reduce_own(sample, keep: ["Words"], gathers: each(false, true))
   expect reduction.page == sample
   expect report_on(reduction)
     .contains(`stays a group: "Flash" is kept, and the group's mask hides it at (4, 0)`)
@@ -191,7 +182,10 @@ test "replaced words don't show the old ones through an inversion" {
 
   sample = strip_page(lines)
   expect with_new_words(sample, new_words) == expected
-  expect with_new_words(keeping(["Words"], sample, each(false, true)).page, new_words) == expected
+  expect with_new_words(
+    reduce_own(sample, keep: ["Words"], gathers: each(false, true)).page,
+    new_words,
+  ) == expected
 }
 
 fn without_group_masks(layers: [Layer]) -> List<Layer> {
@@ -222,7 +216,7 @@ test "whatever replaces the kept layers, the page looks as the artist's would" (
   if names.is_empty() { return }
   drawings =
     names.map(name => Layer { name, content: :drawing(:lettering, random_marks(edit rng)) })
-  saved = keeping(names, sample).page.layers
+  saved = reduce_own(sample, keep: names).page.layers
   edition = replaced(saved, drawings)
   expected = replaced(opened(sample.layers, all_layers(saved)), drawings)
   for view in View.all {
@@ -239,7 +233,7 @@ test "on any page, kept layers are as they were drawn, and so is every pixel" (
 ) {
   sample = spread.page(seed)
   kept = random_kept(sample, seed)
-  saved = keeping(kept.names.keys(), sample, gathers).page
+  saved = reduce_own(sample, keep: kept.names.keys(), gathers).page
   expect all_layers(saved.layers).filter(layer => slow_is_kept(kept, layer))
     == all_layers(sample.layers).filter(layer => slow_is_kept(kept, layer))
   for view in View.all {
@@ -255,7 +249,8 @@ test "the file is still no heavier, and gathering leaves no more layers" (
 ) {
   sample = spread.page(seed)
   names = random_kept(sample, seed).names.keys()
-  (plain, gathered) = (keeping(names, sample).page, keeping(names, sample, gathers: true).page)
+  (plain, gathered) =
+    (reduce_own(sample, keep: names).page, reduce_own(sample, keep: names, gathers: true).page)
   expect page_file.encode(plain).size <= page_file.encode(sample).size
   expect page_file.encode(gathered).size <= page_file.encode(sample).size
   expect count_layers(gathered.layers) <= count_layers(plain.layers)

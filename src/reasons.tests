@@ -10,8 +10,7 @@ import ./page { Base, Layer, Page, View }
 import ./page_file
 import ./random_pages { Spread, random_kept }
 import ./reduce { reduce_within }
-import ./reduce_helpers { Limit }
-import ./report { Totals, report }
+import ./reduce_helpers { Limit, report_on }
 import ./sketched_pages { strip_page }
 import ./slow_render { composed, possible_pixels, slow_is_kept, slow_overlap, slow_touches }
 import ./ungroup { ungroup }
@@ -199,8 +198,7 @@ fn judged_report(
     reduce_within(limit.budget, sample, kept)
   }
 
-  totals = Totals { layers: 0, bytes: 0 }
-  text = report(totals, totals, reduction)
+  text = report_on(reduction)
   spare_bytes = file_size(sample.layers) - file_size(reduction.page.layers)
   around = Surroundings { base: :paper, masks: [], spare_bytes, is_gathered, kept }
   expect_stack(reasons_in(text), reduction.page.layers, around)

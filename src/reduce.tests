@@ -1,17 +1,15 @@
 import ./bitmap { Point }
 import ./page { View }
 import ./random_pages { Spread, broad_page, busy_points, random_page }
-import ./reduce_helpers { Limit }
+import ./reduce_helpers { Limit, listing, reduce_own }
 import ./sketch
 import ./sketched_pages { strip_page }
 import ./slow_render { composed, roles_by_name, slow_render }
 
-fn names_left(lines: Str) -> List<Text> {
-  reduce_within(Limit.unlimited.budget, strip_page(lines)).page.layers.map(layer => layer.name)
+// Makes every merge in a sketch that's 8 pixels wide, and lists what's left.
+fn merged(lines: Str) -> Text {
+  listing(reduce_within(Limit.unlimited.budget, strip_page(lines)).page.layers)
 }
-
-// Reduces a page from a file that this program wrote.
-fn reduce_own(sample: Page) -> Reduction { reduce(sample, page_file.encode(sample).size) }
 
 const balloon = "paint Balloon lettering; white rect 2 0 4 1;"
 const face = "paint Face; black rect 3 0 2 1;"
@@ -23,23 +21,23 @@ test "drawing behind a balloon is kept" {
 }
 
 test "artwork merges across the edges of groups" {
-  expect names_left("{face} group a; {face} group b isolated; {face} {balloon} end; end; {balloon}")
-    == ["Face", "Balloon"]
+  expect merged("{face} group a; {face} group b isolated; {face} {balloon} end; end; {balloon}")
+    == "Face+Face+Face Balloon+Balloon"
 }
 
 test "paint that covers an inversion lets it merge with the paint below" {
   blocked = "{face} {balloon} paint Line; black rect 0 0 1 1; invert Flash; area rect 3 0 2 1;"
-  expect names_left(blocked) == ["Face", "Balloon", "Line", "Flash"]
-  expect names_left("{blocked} paint a; white rect 3 0 1 1; paint b; white rect 4 0 1 1")
-    == ["Face", "Balloon", "Line"]
+  expect merged(blocked) == "Face Balloon Line Flash"
+  expect merged("{blocked} paint a; white rect 3 0 1 1; paint b; white rect 4 0 1 1")
+    == "Face Balloon Line+Flash+a+b"
 }
 
 test "a white balloon on bare paper doesn't prevent a merge, since hiding it changes nothing" {
-  expect names_left("{balloon} paint Line; black rect 0 0 1 1; invert Flash; area rect 3 0 2 1")
-    == ["Balloon", "Line"]
+  expect merged("{balloon} paint Line; black rect 0 0 1 1; invert Flash; area rect 3 0 2 1")
+    == "Balloon Line+Flash"
 }
 
-expect names_left("") == []
+expect merged("") == ""
 
 test "every pixel stays the same" (seed: u32, view: View, limit: Limit) {
   sample = random_page(seed)
@@ -126,7 +124,7 @@ const two_tones = """
 
 test "tones that would be heavier as pixels stay apart, and the rest is merged" {
   reduced = reduce_own(sketch.parse(two_tones))
-  expect reduced.page.layers.map(layer => layer.name) == ["Fine", "Coarse"]
+  expect listing(reduced.page.layers) == "Fine Coarse+More"
 }
 
 test "a heavy merge is made if the file that was read has room for it, to the byte" {
@@ -146,10 +144,9 @@ test "bytes that are saved higher up pay for a merge below, but never for too mu
   small_tone = "tone Small black x./.x\narea rect 0 0 128 64\npaint Dot\nblack rect 1 0 1 1\n"
   strokes = List.filled_by(4, x => "paint Word lettering\nblack rect {x} 0 1 1\n").join("")
   start = two_tones + "paint Gap lettering\n" + small_tone
-  expect reduce_own(sketch.parse(start)).page.layers.map(layer => layer.name)
-    == ["Fine", "Coarse", "Gap", "Small", "Dot"]
-  expect reduce_own(sketch.parse(start + strokes)).page.layers.map(layer => layer.name)
-    == ["Fine", "Coarse", "Gap", "Small", "Word"]
+  expect listing(reduce_own(sketch.parse(start)).page.layers) == "Fine Coarse+More Gap Small Dot"
+  expect listing(reduce_own(sketch.parse(start + strokes)).page.layers)
+    == "Fine Coarse+More Gap Small+Dot Word+Word+Word+Word"
 }
 
 test "the spare bytes are exactly those that were saved" (seed: u32, spread: Spread) {

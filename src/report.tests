@@ -1,18 +1,9 @@
 import ./gather { gather_within }
-import ./page { Page }
 import ./random_pages { random_page }
 import ./reduce { reduce_within }
-import ./reduce_helpers { Limit }
+import ./reduce_helpers { Limit, report_on }
 import ./sketch
 import ./sketched_pages { strip_page }
-
-fn report_on(sample: Page, limit: Limit = :unlimited) -> Text {
-  report(
-    Totals { layers: 1200, bytes: 9 },
-    Totals { layers: 1, bytes: 1 },
-    reduce_within(limit.budget, sample),
-  )
-}
 
 test "each layer is listed with what keeps it apart" {
   sample = strip_page("""
@@ -27,7 +18,8 @@ test "each layer is listed with what keeps it apart" {
     end
     """)
 
-  expect report_on(sample) == """
+  (before, after) = (Totals { layers: 1200, bytes: 9 }, Totals { layers: 1, bytes: 1 })
+  expect report(before, after, reduce_within(Limit.unlimited.budget, sample)) == """
     Before: 1,200 layers, 9 bytes
     After:  1 layer, 1 byte
 
@@ -68,7 +60,7 @@ test "a step that was too heavy says by how much" {
     end
     """)
 
-  text = report_on(sample, :tight)
+  text = report_on(reduce_within(Limit.tight.budget, sample))
   expect text.contains(" bytes, and make the file heavier than it was")
   expect text.contains("stays a group: ungrouping it would add ")
   expect text.contains(`apart from "Fine": merging them would add `)
@@ -89,14 +81,8 @@ fn count_neighbors(layers: [Layer]) -> Int {
 }
 
 test "every remaining pair has a reason" (seed: u32, limit: Limit) {
-  sample = random_page(seed)
-  left = reduce_within(limit.budget, sample).page.layers
-  expect report_on(sample, limit).count("apart from") == count_neighbors(left)
-}
-
-fn gathered_report(sample: Page) -> Text {
-  totals = Totals { layers: 0, bytes: 0 }
-  report(totals, totals, gather_within(Limit.unlimited.budget, sample))
+  reduction = reduce_within(limit.budget, random_page(seed))
+  expect report_on(reduction).count("apart from") == count_neighbors(reduction.page.layers)
 }
 
 test "a gathered layer is told the nearest of its role in reach, and then what's in its way" {
@@ -108,7 +94,7 @@ test "a gathered layer is told the nearest of its role in reach, and then what's
     invert Flash; area rect 0 0 1 1
     """)
 
-  expect gathered_report(sample).ends_with("""
+  expect report_on(gather_within(Limit.unlimited.budget, sample)).ends_with("""
     From the top down:
     "Flash" (artwork, inverts)
       apart from "Dot": lettering is never merged with artwork
@@ -130,7 +116,9 @@ test "a gathered layer is told the nearest of its role in reach, and then what's
 test "only a gathered page's report cuts a list of names short, after five" {
   (count, rest) = each((5, ""), (6, " and 1 more"), (1209, " and 1,204 more"))
   sample = strip_page(List.filled_by(count + 1, at => "paint {at};").join(""))
-  expect gathered_report(sample).ends_with(`  merged with "1", "2", "3", "4", "5"` + rest + "\n")
-  expect report_on(sample).ends_with("\"{count - 1}\", \"{count}\"\n")
-  expect gather_within(Limit.unlimited.budget, sample).page.layers[0].merged_names.size == count
+  gathered = gather_within(Limit.unlimited.budget, sample)
+  expect report_on(gathered).ends_with(`  merged with "1", "2", "3", "4", "5"` + rest + "\n")
+  expect report_on(reduce_within(Limit.unlimited.budget, sample))
+    .ends_with("\"{count - 1}\", \"{count}\"\n")
+  expect gathered.page.layers[0].merged_names.size == count
 }
