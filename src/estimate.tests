@@ -1,6 +1,7 @@
 import ./merge { merge }
 import ./random_pages { Spread, all_layers }
 import ./sketch
+import ./sketched_pages { sky_and_sea }
 
 fn growth(lower: Layer, upper: Layer) -> Int {
   size_of(merge(Frame { base: :paper }, [], lower, upper)) - size_of(lower) - size_of(upper)
@@ -47,14 +48,6 @@ test "nor is it for tones that are solid, blank or alike" {
 }
 
 test "tones side by side are ruled out to within a hundred bytes" {
-  [sky, sea] = sketch.parse("""
-    page 256 256
-    tone Sky black x../.x./..x
-      area rect 0 0 256 64
-    tone Sea black xx.../.....
-      area rect 0 64 256 64
-    """).layers
-    else panic("there are two")
-
+  [sky, sea] = sketch.parse(sky_and_sea()).layers else panic("there are two")
   expect is_ruled_out(growth(sky, sea) - 100, sky, sea)
 }

@@ -2,7 +2,7 @@ import ./page { View }
 import ./random_pages { Spread, scattered_page, telling_points }
 import ./reduce_helpers { Limit, listing, reduce_own }
 import ./sketch
-import ./sketched_pages { strip_page }
+import ./sketched_pages { sky_word_and_sea, strip_page }
 import ./slow_render { composed, roles_by_name }
 
 fn gathered(lines: Str) -> Text {
@@ -88,19 +88,8 @@ test "the file is no heavier, and has no more layers than without gathering" (
   expect count_layers(saved.layers) <= count_layers(reduce_own(sample).page.layers)
 }
 
-const two_tones = """
-  page 256 256
-  tone Sky black x../.x./..x
-    area rect 0 0 256 64
-  paint Word lettering
-    black rect 8 200 20 20
-  tone Sea black xx.../.....
-    area rect 0 64 256 64
-
-  """
-
 test "a heavy merge is made if the file that was read has room for it, to the byte" {
-  sample = sketch.parse(two_tones)
+  sample = sketch.parse(sky_word_and_sea)
   merged_size = page_file.encode(gather_within(Limit.unlimited.budget, sample).page).size
   expect listing(gather(sample, merged_size).page.layers) == "Sky+Sea Word"
   expect listing(gather(sample, merged_size - 1).page.layers) == "Sky Word Sea"
@@ -108,21 +97,21 @@ test "a heavy merge is made if the file that was read has room for it, to the by
 
 test "a heavy merge is made if later ones pay for it" {
   cover = "paint Dot lettering\nblack rect 8 200 1 1\npaint Cover\nwhite rect 0 0 256 128\n"
-  expect listing(reduce_own(sketch.parse(two_tones + cover), gathers: true).page.layers)
+  expect listing(reduce_own(sketch.parse(sky_word_and_sea + cover), gathers: true).page.layers)
     == "Sky+Sea+Cover Word+Dot"
 }
 
 test "a layer that's too heavy for the lowest merges into the next" {
   more =
     "paint Dot lettering\nblack rect 8 200 1 1\ntone Wave black xx.../.....\narea rect 0 128 64 64"
-  expect listing(reduce_own(sketch.parse(two_tones + more), gathers: true).page.layers)
+  expect listing(reduce_own(sketch.parse(sky_word_and_sea + more), gathers: true).page.layers)
     == "Sky Word+Dot Sea+Wave"
 }
 
 // Adds these layers to the two tones, each after lettering that keeps it from its neighbor.
 fn gathered_over_tones(layers: [Text]) -> Text {
   more = layers.map(layer => "paint Gap lettering;{layer};".replace(";", "\n")).join("")
-  listing(gather_within(Limit.tight.budget, sketch.parse(two_tones + more)).page.layers)
+  listing(gather_within(Limit.tight.budget, sketch.parse(sky_word_and_sea + more)).page.layers)
 }
 
 test "a tone isn't taken for the heavy one that merged just before it" {

@@ -8,7 +8,7 @@ import ./random_pages {
 import ./reduce_helpers { listing, reduce_own, report_on }
 import ./sheet
 import ./sketch
-import ./sketched_pages { strip_page }
+import ./sketched_pages { sky_and_sea, strip_page }
 import ./slow_render { composed, slow_is_kept }
 
 const balloon = "paint Balloon lettering; white rect 0 0 6 1;"
@@ -60,14 +60,7 @@ test "being kept is the reason before an inversion, and the upper layer is named
 }
 
 test "it's the reason before weight too" {
-  sample = sketch.parse("""
-    page 256 64
-    tone Sky black x../.x./..x
-      area rect 0 0 256 64
-    tone Sea black xx.../.....
-      area rect 0 0 256 64
-    """)
-
+  sample = sketch.parse(sky_and_sea(sea_top: 0))
   expect report_on(reduce_own(sample)).contains(`apart from "Sky": merging them would add`)
   expect report_on(reduce_own(sample, keep: ["Sea"])).contains(`apart from "Sky": "Sea" is kept`)
 }

@@ -7,7 +7,7 @@ import server/scenarios {
 }
 import ./loose_files { loosely_encoded }
 import ./random_pages { Spread, random_page }
-import ./sketched_pages { strip_page }
+import ./sketched_pages { sky_word_and_sea, strip_page }
 import ./slow_render { slow_render }
 
 fn with_page(sample: Page, scene: fn()) {
@@ -467,17 +467,7 @@ test "layers gather around a group that stays" with scenarios {
 }
 
 test "tones that would be too heavy together aren't gathered" with scenarios {
-  drawing = """
-    page 256 256
-    tone Sky black x../.x./..x
-    area rect 0 0 256 64
-    paint Word lettering
-    black rect 8 200 20 20
-    tone Sea black xx.../.....
-    area rect 0 64 256 64
-    """
-
-  expect_gathered(drawing, """
+  expect_gathered(sky_word_and_sea, """
     Before: 3 layers, 585 bytes
     After:  3 layers, 585 bytes
 
