@@ -3,27 +3,16 @@
 import filecmp
 import itertools
 import os
-import subprocess
 import sys
 
 sys.dont_write_bytecode = True
 import mlp
 import weekly
+from program import pack, run
 
 VIEWS = ["everything", "artwork", "lettering"]
 INVERT = 3  # The kind that an inverting layer has in a file.
 SMALL = (701, 997)  # This is small enough for the second reader and renderer.
-
-
-def run(*arguments):
-    command = [os.environ["PROGRAM"], *arguments, "--replace"]
-    return subprocess.run(command, check=True, stdout=subprocess.PIPE, text=True).stdout
-
-
-def pack(sketch):
-    with open("page.sketch", "w") as file:
-        file.write(sketch)
-    run("pack", "page.sketch", "page.mlp")
 
 
 def reduce_page(width, height, seed):

@@ -29,14 +29,14 @@ for view in everything artwork lettering; do
 done
 
 # The input isn't replaced, whatever name the output has for it.
-cp moon.mlp kept.mlp
+cp moon.mlp copy.mlp
 ln -s moon.mlp link.mlp
 ln moon.mlp hard.mlp
 for output in moon.mlp link.mlp hard.mlp; do
   expect_exit 2 "$PROGRAM" reduce moon.mlp $output
   expect_text err 'would replace the input'
 done
-cmp moon.mlp kept.mlp
+cmp moon.mlp copy.mlp
 
 # The report is never printed into a page.
 expect_exit 2 "$PROGRAM" reduce moon.mlp /dev/stdout
@@ -44,7 +44,7 @@ expect_text err 'the report would be printed into this page'
 [ ! -s out ]
 expect_exit 2 "$PROGRAM" reduce moon.mlp out
 expect_exit 2 sh -c '"$PROGRAM" reduce moon.mlp never.mlp >> hard.mlp'
-cmp moon.mlp kept.mlp
+cmp moon.mlp copy.mlp
 "$PROGRAM" reduce moon.mlp /dev/stdout 2> err | cmp - /dev/null
 expect_text err 'the report would be printed into this page'
 "$PROGRAM" reduce moon.mlp /dev/null > /dev/null
@@ -54,21 +54,21 @@ expect_text err 'the report would be printed into this page'
 
 # Nor is an error message.
 expect_exit 2 sh -c '"$PROGRAM" reduce moon.mlp never.mlp >> moon.mlp 2>&1'
-cmp moon.mlp kept.mlp
+cmp moon.mlp copy.mlp
 expect_exit 2 sh -c '"$PROGRAM" render moon.mlp /dev/stderr 2>> moon.mlp'
-cmp moon.mlp kept.mlp
+cmp moon.mlp copy.mlp
 
 # Another page isn't replaced, however it's reached.
-ln -s kept.mlp to_kept.mlp
+ln -s copy.mlp to_copy.mlp
 ln -s nothing dangling
 mkdir dev
-cp kept.mlp dev/stdout
-for output in kept.mlp to_kept.mlp dangling dev/stdout "/dev/..$PWD/kept.mlp" /dev/stdin /dev/fd/3; do
-  expect_exit 2 "$PROGRAM" render light.mlp "$output" < kept.mlp 3>> kept.mlp
+cp copy.mlp dev/stdout
+for output in copy.mlp to_copy.mlp dangling dev/stdout "/dev/..$PWD/copy.mlp" /dev/stdin /dev/fd/3; do
+  expect_exit 2 "$PROGRAM" render light.mlp "$output" < copy.mlp 3>> copy.mlp
   expect_text err "$output: this file exists, and --replace"
   [ ! -s out ]
 done
-cmp moon.mlp kept.mlp
+cmp moon.mlp copy.mlp
 cmp moon.mlp dev/stdout
 [ ! -e nothing ]
 

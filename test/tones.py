@@ -1,22 +1,13 @@
 #!/usr/bin/env python3
 """Gathers B4 pages of 250 different tones side by side, which README.md gives 16 seconds."""
 import hashlib
-import os
 import random
-import resource
-import subprocess
+import sys
+
+sys.dont_write_bytecode = True
+from program import pack, run
 
 MAX_SECONDS = 16
-
-
-def limit_time():
-    """Counts the processor's time, which other tests that run meanwhile don't add to."""
-    resource.setrlimit(resource.RLIMIT_CPU, (MAX_SECONDS, MAX_SECONDS))
-
-
-def run(*arguments):
-    command = [os.environ["PROGRAM"], *arguments, "--replace"]
-    return subprocess.run(command, check=True, stdout=subprocess.PIPE, preexec_fn=limit_time).stdout
 
 
 def cells(width, height, is_dot):
@@ -62,10 +53,8 @@ PAGES = {
 }
 
 for tone, expected in PAGES.items():
-    with open("page.sketch", "w") as file:
-        file.write("page 12142 17197\n" + "".join(f"tone T{i} {tone(i)}\n" for i in range(250)))
-    run("pack", "page.sketch", "page.mlp")
-    report = run("reduce", "page.mlp", "light.mlp", "--gather")
+    pack("page 12142 17197\n" + "".join(f"tone T{i} {tone(i)}\n" for i in range(250)), MAX_SECONDS)
+    report = run("reduce", "page.mlp", "light.mlp", "--gather", max_seconds=MAX_SECONDS)
     with open("light.mlp", "rb") as file:
-        digest = hashlib.sha256(file.read() + report).hexdigest()[:16]
+        digest = hashlib.sha256(file.read() + report.encode()).hexdigest()[:16]
     assert digest == expected, (tone.__name__, digest)
