@@ -281,13 +281,6 @@ test "--replace lifts no other refusal, and each comes before that of a taken na
   })
 }
 
-test "each command's help lists --replace" with scenarios {
-  command = each("reduce", "render", "pack")
-  with_inputs(() => {
-    expect run_command("{command} --help").stdout.contains("--replace")
-  })
-}
-
 test "an editor's session in a folder of two pages" with scenarios {
   sky = "Before: 1 layer, 538 bytes\nAfter:  1 layer, 538 bytes\n\nFrom the top down:\n\"Sky\" (artwork)\n"
   merged = """
@@ -317,15 +310,33 @@ test "an editor's session in a folder of two pages" with scenarios {
   })
 }
 
-test "only reduce takes --gather, and the help lists it" with scenarios {
+test "the help lists each command's options" with scenarios {
   with_inputs(() => {
-    for help in ["--help", "reduce --help"] { expect run_command(help).stdout.contains("--gather") }
+    for (command, mention) in [
+      ("", "--gather"),
+      ("", "--keep"),
+      ("reduce", "--gather"),
+      ("reduce", "--keep NAME"),
+      ("reduce", "every inverting layer"),
+      ("reduce", "--replace"),
+      ("render", "--replace"),
+      ("pack", "--replace"),
+    ] {
+      expect run_command("{command} --help").stdout.contains(mention)
+    }
+  })
+}
+
+test "only reduce takes --gather and --keep" with scenarios {
+  option = each("--gather", "--keep Words")
+  with_page(sketch.parse(talk), () => {
+    write_file("sketch", talk)
     for command in ["render in.mlp", "pack sketch"] {
-      expect run_command("{command} out --gather").exit_code == 2
+      expect run_command("{command} out {option}").exit_code == 2
     }
 
     expect read_file_bytes("out") is none
-    expect run_command("reduce in.mlp notes --gather --replace").exit_code == 0
+    expect run_command("reduce in.mlp notes {option} --replace").exit_code == 0
     expect read_file_bytes("notes") != "Hello".bytes
   })
 }
@@ -336,8 +347,6 @@ fn expect_reduced(drawing: Str, options: Str, expected: Str) {
     expect run_command("reduce in.mlp out.mlp {options}") == CommandResult { stdout: expected }
   })
 }
-
-fn expect_gathered(drawing: Str, expected: Str) { expect_reduced(drawing, "--gather", expected) }
 
 test "two panels gather, and a hand stays over its balloon" with scenarios {
   drawing = """
@@ -355,21 +364,25 @@ test "two panels gather, and a hand stays over its balloon" with scenarios {
     white rect 9 4 2 1
     """
 
-  expect_gathered(drawing, """
-    Before: 5 layers, 2,649 bytes
-    After:  3 layers, 1,609 bytes
+  expect_reduced(
+    drawing,
+    "--gather",
+    """
+      Before: 5 layers, 2,649 bytes
+      After:  3 layers, 1,609 bytes
 
-    From the top down:
-    "Hand" (artwork)
-      apart from "Balloon 1": lettering is never merged with artwork
-      can't pass "Balloon 1": they overlap at (11, 3)
-    "Balloon 1" (lettering)
-      merged with "Balloon 2"
-      apart from "Sky 1": lettering is never merged with artwork
-    "Sky 1" (artwork)
-      merged with "Sky 2"
+      From the top down:
+      "Hand" (artwork)
+        apart from "Balloon 1": lettering is never merged with artwork
+        can't pass "Balloon 1": they overlap at (11, 3)
+      "Balloon 1" (lettering)
+        merged with "Balloon 2"
+        apart from "Sky 1": lettering is never merged with artwork
+      "Sky 1" (artwork)
+        merged with "Sky 2"
 
-    """)
+      """,
+  )
 }
 
 test "blank layers, dots and masks leave room to gather" with scenarios {
@@ -399,18 +412,22 @@ test "blank layers, dots and masks leave room to gather" with scenarios {
     white rect 8 0 4 4
     """
 
-  expect_gathered(drawing, """
-    Before: 11 layers, 5,796 bytes
-    After:  2 layers, 1,632 bytes
+  expect_reduced(
+    drawing,
+    "--gather",
+    """
+      Before: 11 layers, 5,796 bytes
+      After:  2 layers, 1,632 bytes
 
-    From the top down:
-    "Blank" (lettering)
-      merged with "Word 1", "Word 2"
-      apart from "Ground": lettering is never merged with artwork
-    "Ground" (artwork)
-      merged with "Ink 1", "Ink 2", "Ink 3", "Ink 4", "Ink 5" and 2 more
+      From the top down:
+      "Blank" (lettering)
+        merged with "Word 1", "Word 2"
+        apart from "Ground": lettering is never merged with artwork
+      "Ground" (artwork)
+        merged with "Ink 1", "Ink 2", "Ink 3", "Ink 4", "Ink 5" and 2 more
 
-    """)
+      """,
+  )
 }
 
 test "layers gather around a group that stays" with scenarios {
@@ -440,46 +457,54 @@ test "layers gather around a group that stays" with scenarios {
     area rect 5 0 1 1
     """
 
-  expect_gathered(drawing, """
-    Before: 11 layers, 5,276 bytes
-    After:  7 layers, 3,713 bytes
+  expect_reduced(
+    drawing,
+    "--gather",
+    """
+      Before: 11 layers, 5,276 bytes
+      After:  7 layers, 3,713 bytes
 
-    From the top down:
-    "Frame" (artwork)
-      apart from "Inset": "Inset" stays a group
-      can't pass "Inset": they overlap at (12, 0)
-    "Inset" (isolated group)
-      apart from "Flash": "Inset" stays a group
-      stays a group: without it, an inversion would get out at (12, 0) with the lettering hidden
-        "Glow" (artwork, inverts)
-          apart from "Sign": lettering is never merged with artwork
-        "Sign" (lettering)
-    "Flash" (artwork, inverts)
-      apart from "Word 1": lettering is never merged with artwork
-      can't pass "Word 1": they overlap at (2, 2)
-    "Word 1" (lettering)
-      merged with "Word 2", "Word 3"
-      apart from "Wall": lettering is never merged with artwork
-    "Wall" (artwork)
-      merged with "Spark", "Shine"
+      From the top down:
+      "Frame" (artwork)
+        apart from "Inset": "Inset" stays a group
+        can't pass "Inset": they overlap at (12, 0)
+      "Inset" (isolated group)
+        apart from "Flash": "Inset" stays a group
+        stays a group: without it, an inversion would get out at (12, 0) with the lettering hidden
+          "Glow" (artwork, inverts)
+            apart from "Sign": lettering is never merged with artwork
+          "Sign" (lettering)
+      "Flash" (artwork, inverts)
+        apart from "Word 1": lettering is never merged with artwork
+        can't pass "Word 1": they overlap at (2, 2)
+      "Word 1" (lettering)
+        merged with "Word 2", "Word 3"
+        apart from "Wall": lettering is never merged with artwork
+      "Wall" (artwork)
+        merged with "Spark", "Shine"
 
-    """)
+      """,
+  )
 }
 
 test "tones that would be too heavy together aren't gathered" with scenarios {
-  expect_gathered(sky_word_and_sea, """
-    Before: 3 layers, 585 bytes
-    After:  3 layers, 585 bytes
+  expect_reduced(
+    sky_word_and_sea,
+    "--gather",
+    """
+      Before: 3 layers, 585 bytes
+      After:  3 layers, 585 bytes
 
-    From the top down:
-    "Sea" (artwork, tone)
-      apart from "Word": lettering is never merged with artwork
-      apart from "Sky": merging them would add 3,587 bytes, and make the file heavier than it was
-    "Word" (lettering)
-      apart from "Sky": lettering is never merged with artwork
-    "Sky" (artwork, tone)
+      From the top down:
+      "Sea" (artwork, tone)
+        apart from "Word": lettering is never merged with artwork
+        apart from "Sky": merging them would add 3,587 bytes, and make the file heavier than it was
+      "Word" (lettering)
+        apart from "Sky": lettering is never merged with artwork
+      "Sky" (artwork, tone)
 
-    """)
+      """,
+  )
 }
 
 const talk = """
@@ -641,20 +666,6 @@ test "any name that a layer can have can be kept" with scenarios {
     // A byte that isn't UTF-8 is in no name, though it's escaped as the last of them.
     stray_byte = system.decode_file_name([0xff])
     expect run_command("reduce in.mlp x --keep {stray_byte}") == no_layer("in.mlp", `\x{ff}`)
-  })
-}
-
-test "only reduce takes --keep, and the help lists it" with scenarios {
-  with_page(sketch.parse(talk), () => {
-    write_file("sketch", talk)
-    expect run_command("--help").stdout.contains("--keep")
-    expect run_command("reduce --help").stdout.contains("--keep NAME")
-    expect run_command("reduce --help").stdout.contains("every inverting layer")
-    for command in ["render in.mlp", "pack sketch"] {
-      expect run_command("{command} out --keep Words").exit_code == 2
-    }
-
-    expect read_file_bytes("out") is none
   })
 }
 
