@@ -20,6 +20,7 @@ pub spec fn Frame.can_replace(self, after: [Layer], before: [Layer]) -> Bool {
     and stack_count(after) <= stack_count(before)
 }
 
+// What can replace a replacement can replace the original.
 pub proof fn replacements_add_up(frame: Frame, last: [Layer], middle: [Layer], first: [Layer]) {
   about frame.can_replace(last, middle), frame.can_replace(middle, first)
 

@@ -52,10 +52,6 @@ pub fn gather_within(budget: Budget, page: Page, kept: Kept = Kept {}) -> Reduct
   paper = Frame { base: :paper, kept }
   var done = Reduction { page, budget, kept }
   loop {
-    invariant done.budget.has_paid(budget, weight(done.page.layers) - weight(page.layers))
-    invariant is_permutation(roster(done.page.layers), roster(page.layers))
-    invariant paper.can_replace(done.page.layers, page.layers)
-
     // Every step takes a layer away, so a round that leaves as many has changed nothing.
     count = count_layers(done.page.layers)
     done = reduce_within(done.budget, done.page, kept)

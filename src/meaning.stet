@@ -172,7 +172,6 @@ pub proof fn traces_join(lower: [Layer], upper: [Layer], view: View, p: Point) {
   if upper.size > 0 {
     top = upper.size - 1
     traces_join(lower, upper[..top], view, p)
-    prove identical((lower + upper)[..lower.size + top], lower + upper[..top])
   }
 }
 

@@ -94,6 +94,9 @@ fn place(edit budget: Budget, frame: Frame, edit stack: List<Layer>, layer: Laye
 
   if layer.content is not :group(_, _) { return merge_down(edit budget, frame, edit stack, layer) }
   freed = budget.ungroup(frame, layer) catch _ { return stack.push(layer) }
+
+  // The freed layers can stand for their group, so the loop only has to stand for them.
+  prove frame.can_replace(stack + freed, stack + [layer])
   for at, inner in freed {
     invariant budget.has_paid(
       old budget,

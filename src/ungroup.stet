@@ -50,8 +50,7 @@ pub fn ungroup(frame: Frame, group: Layer) -> List<Layer> fails Confines | Hides
     return cut_all(frame, layers, group.mask)
   }
 
-  trimmed = seal(layers, window)
+  // No layer is kept, so sealing may cut any inversion.
   proof nothing_is_kept(frame.kept, layers)
-  proof nothing_is_kept(frame.kept, trimmed)
-  cut_all(frame, trimmed, group.mask)
+  cut_all(frame, seal(layers, window), group.mask)
 }

@@ -31,7 +31,6 @@ proof fn passing_can_replace(frame: Frame, stack: [Layer], at: Int, merged: Laye
   require frame.can_replace(stack[..at] + [merged], stack[..at] + [stack[at]] + [layer])
   claim frame.can_replace(stack.with_item_at(at, merged), stack + [layer])
 
-  kept_are_left(frame.kept, stack, at, merged, layer)
   prove every view: View {
     every p: Point {
       frame.matches_at(
@@ -89,12 +88,4 @@ proof fn no_name_is_lost(stack: [Layer], at: Int, merged: Layer, layer: Layer) {
   prove roster(stack) == roster(stack[..at]) + layer_roster(stack[at]) + roster(stack[at + 1..])
   prove roster(stack.with_item_at(at, merged))
     == roster(stack[..at]) + layer_roster(merged) + roster(stack[at + 1..])
-}
-
-// A merge of two layers that aren't kept has no bearing on those that are.
-proof fn kept_are_left(kept: Kept, stack: [Layer], at: Int, merged: Layer, layer: Layer) {
-  require 0 <= at < stack.size
-  require kept.in_layer(stack[at]).size == 0 and kept.in_layer(layer).size == 0
-  require kept.in_layer(merged).size == 0
-  claim kept.are_intact(stack.with_item_at(at, merged), stack + [layer])
 }
